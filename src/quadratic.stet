@@ -1,0 +1,101 @@
+// Solves a quadratic inequality in whole numbers, exactly and without a search.
+import big { Integer }
+import ./cycles { Cycles }
+
+// a·n² + b·n + c
+pub data Quadratic { a: Integer, b: Integer, c: Integer }
+
+pub spec fn Quadratic.at(self, n: Int) -> Int { @a.value() * n * n + @b.value() * n + @c.value() }
+
+// Returns every n at which the quadratic is zero or less.
+pub fn Quadratic.solve(self) -> Cycles {
+  claim every n: Integer { result.has(n.value()) == (@at(n.value()) <= 0) }
+
+  if @a.is_zero() { return solve_linear(@b, @c) }
+  if not @a.negative { return @solve_upward() }
+
+  // In whole numbers, q <= 0 just where 1 - q <= 0 doesn't hold, and 1 - q opens upward.
+  Quadratic { a: @a.neg(), b: @b.neg(), c: @c.neg().add_int(1) }.solve_upward().complement()
+}
+
+fn solve_linear(slope: Integer, constant: Integer) -> Cycles {
+  claim every n: Integer {
+    result.has(n.value()) == (slope.value() * n.value() + constant.value() <= 0)
+  }
+
+  if slope.is_zero() {
+    return if constant.sign() <= 0 { :all } else { :empty }
+  }
+
+  if slope.negative { return :onward(floor_div(constant.neg(), slope.neg()).neg()) }
+  :up_to(floor_div(constant.neg(), slope))
+}
+
+// Completing the square turns the inequality into (2a·n + b)² <= b² - 4ac.
+fn Quadratic.solve_upward(self) -> Cycles {
+  proved require @a.value() > 0
+  claim every n: Integer { result.has(n.value()) == (@at(n.value()) <= 0) }
+
+  discriminant = @b.mul(@b).sub(@a.mul(@c).mul_int(4))
+  if discriminant.negative {
+    prove every n: Integer { @at(n.value()) > 0 } by { complete_the_square(self, n.value()) }
+    return :empty
+  }
+
+  root = floor_sqrt(discriminant)
+  twice_a = @a.mul_int(2)
+  first = floor_div(root.add(@b), twice_a).neg()
+  last = floor_div(root.sub(@b), twice_a)
+  prove every n: Integer {
+    (first.value() <= n.value() <= last.value()) == (@at(n.value()) <= 0)
+  } by {
+    complete_the_square(self, n.value())
+    within_root(twice_a.value() * n.value() + @b.value(), root.value(), discriminant.value())
+    at_most_floor(n.value(), last.value(), root.value() - @b.value(), twice_a.value())
+    at_most_floor(-n.value(), -first.value(), root.value() + @b.value(), twice_a.value())
+  }
+
+  :between(first, last)
+}
+
+fn floor_div(dividend: Integer, divisor: Integer) -> Integer {
+  proved require divisor.value() > 0
+  claim result.value() * divisor.value()
+    <= dividend.value()
+    < (result.value() + 1) * divisor.value()
+
+  (dividend.div_rem_floor(divisor) else panic("the divisor is positive")).quotient
+}
+
+pub fn floor_sqrt(square: Integer) -> Integer {
+  proved require square.value() >= 0
+  claim result.value() >= 0
+  claim result.value() * result.value() <= square.value()
+  claim square.value() < (result.value() + 1) * (result.value() + 1)
+
+  // The library's square root isn't proved, so the claims rest on this check of its answer.
+  root = square.magnitude.sqrt().to_integer()
+  excess = square.sub(root.mul(root))
+  if excess.negative or excess.compare(root.mul_int(2)) > 0 { panic("the square root is wrong") }
+  root
+}
+
+proof fn complete_the_square(q: Quadratic, n: Int) {
+  require q.a.value() > 0
+
+  spec a = q.a.value()
+  spec b = q.b.value()
+  claim (q.at(n) <= 0) == ((2 * a * n + b) * (2 * a * n + b) <= b * b - 4 * a * q.c.value())
+
+  prove 4 * a * q.at(n) == (2 * a * n + b) * (2 * a * n + b) - (b * b - 4 * a * q.c.value())
+}
+
+proof fn within_root(x: Int, root: Int, square: Int) {
+  require root >= 0, root * root <= square < (root + 1) * (root + 1)
+  claim (x * x <= square) == (-root <= x <= root)
+}
+
+proof fn at_most_floor(n: Int, floor: Int, dividend: Int, divisor: Int) {
+  require divisor > 0, floor * divisor <= dividend < (floor + 1) * divisor
+  claim (n <= floor) == (n * divisor <= dividend)
+}

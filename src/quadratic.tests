@@ -1,0 +1,39 @@
+fn solved(a: Int, b: Int, c: Int) -> Cycles {
+  Quadratic { a: Integer.from_int(a), b: Integer.from_int(b), c: Integer.from_int(c) }.solve()
+}
+
+fn contains(set: Cycles, cycle: Int) -> Bool {
+  n = Integer.from_int(cycle)
+  match set {
+    :empty => false
+    :between(first, last) => first.compare(n) <= 0 and n.compare(last) <= 0
+    :up_to(last) => n.compare(last) <= 0
+    :onward(first) => first.compare(n) <= 0
+    :outside(last, first) => n.compare(last) <= 0 or first.compare(n) <= 0
+    :all => true
+  }
+}
+
+test "every small quadratic agrees with trying each number" {
+  for a in -4..=4 {
+    for b in -9..=9 {
+      for c in -9..=9 {
+        solutions = solved(a, b, c)
+        for n in -12..=12 {
+          expect contains(solutions, n) == (a * n * n + b * n + c <= 0)
+        }
+      }
+    }
+  }
+}
+
+test "a root is a solution" {
+  expect solved(1, -1, -6) == :between(Integer.from_int(-2), Integer.from_int(3))
+  expect solved(-1, 1, 6) == :outside(Integer.from_int(-2), Integer.from_int(3))
+}
+
+test "a huge square root steps up at each square" (seed: u64, power: u8) {
+  root = Integer.from_i128(seed).add_int(1).pow(Int(power) % 24 + 1)
+  expect floor_sqrt(root.mul(root)) == root
+  expect floor_sqrt(root.mul(root).sub_int(1)) == root.sub_int(1)
+}
