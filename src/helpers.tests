@@ -1,3 +1,30 @@
+import big { Integer }
+import ./ephemeris { Eclipse, Ephemeris, Minimum }
 import ./number { Number }
 
 pub fn exact(text: Str) -> Number { Number.read(text) else panic("the test wrote a number") }
+
+// Primary eclipses fall at 2450000 + 2n.
+pub fn star(
+  reference_uncertainty: Str = "0",
+  period_uncertainty: Str = "0",
+  phase: Str = "0.5",
+) -> Ephemeris {
+  Ephemeris {
+    reference: exact("2450000"),
+    reference_uncertainty: exact(reference_uncertainty),
+    period: exact("2"),
+    period_uncertainty: exact(period_uncertainty),
+    secondary_phase: exact(phase),
+  }
+}
+
+pub fn seen(time: Str, uncertainty: Str = "0") -> Minimum {
+  Minimum { time: exact(time), uncertainty: exact(uncertainty) }
+}
+
+pub fn primary(cycle: Int) -> Eclipse { Eclipse { cycle: Integer.from_int(cycle), kind: :primary } }
+
+pub fn secondary(cycle: Int) -> Eclipse {
+  Eclipse { cycle: Integer.from_int(cycle), kind: :secondary }
+}

@@ -58,7 +58,7 @@ fn Quadratic.solve_upward(self) -> Cycles {
   :between(first, last)
 }
 
-fn floor_div(dividend: Integer, divisor: Integer) -> Integer {
+pub fn floor_div(dividend: Integer, divisor: Integer) -> Integer {
   proved require divisor.value() > 0
   claim result.value() * divisor.value()
     <= dividend.value()
