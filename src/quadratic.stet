@@ -7,6 +7,35 @@ pub data Quadratic { a: Integer, b: Integer, c: Integer }
 
 pub spec fn Quadratic.at(self, n: Int) -> Int { @a.value() * n * n + @b.value() * n + @c.value() }
 
+// Returns (slope·n + constant)².
+pub fn Quadratic.square_of(slope: Integer, constant: Integer) -> Quadratic {
+  claim every n: Integer {
+    result.at(n.value())
+      == (slope.value() * n.value() + constant.value())
+        * (slope.value() * n.value() + constant.value())
+  }
+
+  Quadratic { a: slope.mul(slope), b: slope.mul(constant).mul_int(2), c: constant.mul(constant) }
+}
+
+pub fn Quadratic.plus(self, constant: Integer) -> Quadratic {
+  claim every n: Integer { result.at(n.value()) == @at(n.value()) + constant.value() }
+
+  Quadratic { ..self, c: @c.add(constant) }
+}
+
+pub fn Quadratic.minus(self, other: Quadratic) -> Quadratic {
+  claim every n: Integer { result.at(n.value()) == @at(n.value()) - other.at(n.value()) }
+
+  Quadratic { a: @a.sub(other.a), b: @b.sub(other.b), c: @c.sub(other.c) }
+}
+
+pub fn Quadratic.times(self, factor: Integer) -> Quadratic {
+  claim every n: Integer { result.at(n.value()) == @at(n.value()) * factor.value() }
+
+  Quadratic { a: @a.mul(factor), b: @b.mul(factor), c: @c.mul(factor) }
+}
+
 // Returns every n at which the quadratic is zero or less.
 pub fn Quadratic.solve(self) -> Cycles {
   claim every n: Integer { result.has(n.value()) == (@at(n.value()) <= 0) }

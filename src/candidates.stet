@@ -1,0 +1,72 @@
+// Finds every eclipse that fits a minimum. It isn't enough to try the nearest ones, since the
+// uncertainty is different for each eclipse, and a distant one may fit where a nearer one doesn't.
+import big { Integer }
+import ./cycles { Cycles }
+import ./ephemeris { Eclipse, Ephemeris, Kind, Minimum, Positive, one, squared }
+import ./number { scale }
+import ./quadratic { Quadratic }
+
+// The cycles whose primary eclipse fits, and those whose secondary does.
+pub data Candidates { primary: Cycles, secondary: Cycles }
+
+pub spec fn Candidates.has(self, eclipse: Eclipse) -> Bool {
+  match eclipse.kind {
+    :primary => @primary.has(eclipse.cycle.value())
+    :secondary => @secondary.has(eclipse.cycle.value())
+  }
+}
+
+// |residual| <= multiple × combined uncertainty, with both sides squared.
+pub spec fn fits(
+  ephemeris: Ephemeris,
+  minimum: Minimum,
+  multiple: Positive,
+  eclipse: Eclipse,
+) -> Bool {
+  squared(ephemeris.residual(minimum, eclipse.cycle.value(), eclipse.kind)) * squared(one())
+    <= ephemeris.combined_variance(minimum, eclipse.cycle.value(), eclipse.kind)
+      * squared(multiple.units.value())
+}
+
+pub fn Candidates.find(ephemeris: Ephemeris, minimum: Minimum, multiple: Positive) -> Candidates {
+  claim every eclipse: Eclipse {
+    result.has(eclipse) == fits(ephemeris, minimum, multiple, eclipse)
+  }
+
+  Candidates {
+    primary: fitting_cycles(ephemeris, minimum, multiple, :primary),
+    secondary: fitting_cycles(ephemeris, minimum, multiple, :secondary),
+  }
+}
+
+fn fitting_cycles(
+  ephemeris: Ephemeris,
+  minimum: Minimum,
+  multiple: Positive,
+  kind: Kind,
+) -> Cycles {
+  claim every cycle: Integer {
+    result.has(cycle.value()) == fits(ephemeris, minimum, multiple, Eclipse { cycle, kind })
+  }
+
+  series = ephemeris.series(minimum, kind)
+  residual_squared = Quadratic.square_of(series.period.neg(), series.residual_at_zero)
+  variance =
+    Quadratic.square_of(series.drift_per_cycle, series.drift_at_zero).plus(series.fixed_variance)
+  allowed = variance.times(multiple.units.mul(multiple.units))
+  excess = residual_squared.times(scale().mul(scale())).minus(allowed)
+  prove every cycle: Integer {
+    (excess.at(cycle.value()) <= 0) == fits(ephemeris, minimum, multiple, Eclipse { cycle, kind })
+  } by {
+    spec n = cycle.value()
+    prove residual_squared.at(n) == squared(series.residual(n))
+    prove residual_squared.at(n) == squared(ephemeris.residual(minimum, n, kind))
+    prove variance.at(n) == series.variance(n)
+    prove variance.at(n) == ephemeris.combined_variance(minimum, n, kind)
+    prove allowed.at(n)
+      == ephemeris.combined_variance(minimum, n, kind) * squared(multiple.units.value())
+    prove excess.at(n) == residual_squared.at(n) * squared(one()) - allowed.at(n)
+  }
+
+  excess.solve()
+}
