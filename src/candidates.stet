@@ -1,7 +1,7 @@
 // Finds every eclipse that fits a minimum. It isn't enough to try the nearest ones, since the
 // uncertainty is different for each eclipse, and a distant one may fit where a nearer one doesn't.
 import big { Integer }
-import ./cycles { Cycles }
+import ./cycles { Cycles, Sample }
 import ./ephemeris { Eclipse, Ephemeris, Kind, Minimum, Positive, one, squared }
 import ./number { scale }
 import ./quadratic { Quadratic }
@@ -69,4 +69,23 @@ fn fitting_cycles(
   }
 
   excess.solve()
+}
+
+pub fn Candidates.sample(self) -> Sample<Eclipse> {
+  claim match result {
+    :nothing => every eclipse: Eclipse { not @has(eclipse) }
+    :only(member) => @has(member) and every eclipse: Eclipse {
+      if @has(eclipse) { eclipse == member }
+    }
+    :several(a, b) => a != b and @has(a) and @has(b)
+  }
+
+  match (@primary.sample(), @secondary.sample()) {
+    (:nothing, :nothing) => :nothing
+    (:only(a), :nothing) => :only(Eclipse.primary(a))
+    (:nothing, :only(a)) => :only(Eclipse.secondary(a))
+    (:only(a), :only(b)) => :several(Eclipse.primary(a), Eclipse.secondary(b))
+    (:several(a, b), _) => :several(Eclipse.primary(a), Eclipse.primary(b))
+    (_, :several(a, b)) => :several(Eclipse.secondary(a), Eclipse.secondary(b))
+  }
 }

@@ -34,3 +34,36 @@ pub fn Cycles.complement(self) -> Cycles {
     :all => :empty
   }
 }
+
+// Enough of a set's members to tell whether it has none, one or more.
+pub type Sample<T> = nothing | only(T) | several(T, T)
+
+pub fn Cycles.sample(self) -> Sample<Integer> {
+  claim match result {
+    :nothing => every cycle: Integer { not @has(cycle.value()) }
+    :only(member) => @has(member.value()) and every cycle: Integer {
+      if @has(cycle.value()) { cycle == member }
+    }
+    :several(a, b) => a.value() != b.value() and @has(a.value()) and @has(b.value())
+  }
+
+  match self {
+    :empty => :nothing
+    :between(first, last) => match first.compare(last) {
+      -1 => :several(first, last)
+      0 => {
+        prove every cycle: Integer {
+          if cycle.value() == first.value() { cycle == first }
+        } by {
+          cycle.equals_by_value(first)
+        }
+
+        :only(first)
+      }
+      else => :nothing
+    }
+    :up_to(last) | :outside(last, _) => :several(last.sub_int(1), last)
+    :onward(first) => :several(first, first.add_int(1))
+    :all => :several(Integer.from_int(0), Integer.from_int(1))
+  }
+}

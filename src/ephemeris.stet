@@ -26,6 +26,10 @@ pub type Kind = primary | secondary
 // cycle -1's.
 pub data Eclipse { cycle: Integer, kind: Kind }
 
+pub fn Eclipse.primary(cycle: Integer) -> Eclipse { Eclipse { cycle, kind: :primary } }
+
+pub fn Eclipse.secondary(cycle: Integer) -> Eclipse { Eclipse { cycle, kind: :secondary } }
+
 // How a minimum compares with one eclipse. Both numbers are rounded in their 30th place.
 pub data Timing {
   eclipse: Eclipse,

@@ -23,8 +23,6 @@ pub fn seen(time: Str, uncertainty: Str = "0") -> Minimum {
   Minimum { time: exact(time), uncertainty: exact(uncertainty) }
 }
 
-pub fn primary(cycle: Int) -> Eclipse { Eclipse { cycle: Integer.from_int(cycle), kind: :primary } }
+pub fn primary(cycle: Int) -> Eclipse { Eclipse.primary(Integer.from_int(cycle)) }
 
-pub fn secondary(cycle: Int) -> Eclipse {
-  Eclipse { cycle: Integer.from_int(cycle), kind: :secondary }
-}
+pub fn secondary(cycle: Int) -> Eclipse { Eclipse.secondary(Integer.from_int(cycle)) }

@@ -1,0 +1,43 @@
+// The library's entry point, which gives each observed minimum a verdict.
+import ./candidates { Candidates, fits }
+import ./ephemeris { Eclipse, Ephemeris, Minimum, Positive, Timing }
+
+pub type Verdict =
+  | numbered(Timing)       // Exactly one eclipse fits.
+  | ambiguous(Candidates)  // More than one does.
+  | no_fit
+
+// An eclipse fits if its residual is at most `multiple` times the combined uncertainty. Every
+// minimum gets a verdict, which depends on no other minimum.
+pub fn classify(ephemeris: Ephemeris, minimum: Minimum, multiple: Positive) -> Verdict {
+  claim if result is :numbered(timing) {
+    ephemeris.is_timing(minimum, timing)
+      and fits(ephemeris, minimum, multiple, timing.eclipse)
+      and every other: Eclipse {
+        if fits(ephemeris, minimum, multiple, other) { other == timing.eclipse }
+      }
+  }
+
+  claim if result is :ambiguous(found) {
+    every eclipse: Eclipse {
+      found.has(eclipse) == fits(ephemeris, minimum, multiple, eclipse)
+    }
+  }
+
+  claim if result is :ambiguous(found) {
+    any a: Eclipse {
+      any b: Eclipse { a != b and found.has(a) and found.has(b) }
+    }
+  }
+
+  claim if result is :no_fit {
+    every eclipse: Eclipse { not fits(ephemeris, minimum, multiple, eclipse) }
+  }
+
+  found = Candidates.find(ephemeris, minimum, multiple)
+  match found.sample() {
+    :nothing => :no_fit
+    :only(eclipse) => :numbered(ephemeris.timing(minimum, eclipse))
+    :several(_, _) => :ambiguous(found)
+  }
+}
