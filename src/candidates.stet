@@ -3,7 +3,7 @@
 import big { Integer }
 import ./cycles { Cycles, Sample }
 import ./ephemeris { Eclipse, Ephemeris, Kind, Minimum, Positive, one, squared }
-import ./number { scale }
+import ./number { Number, scale }
 import ./quadratic { Quadratic }
 
 // The cycles whose primary eclipse fits, and those whose secondary does.
@@ -88,4 +88,69 @@ pub fn Candidates.sample(self) -> Sample<Eclipse> {
     (:several(a, b), _) => :several(Eclipse.primary(a), Eclipse.primary(b))
     (_, :several(a, b)) => :several(Eclipse.secondary(a), Eclipse.secondary(b))
   }
+}
+
+// A minimum at just the time predicted for an eclipse always fits it, even with no uncertainty.
+pub proof fn exact_hit_fits(
+  ephemeris: Ephemeris,
+  minimum: Minimum,
+  multiple: Positive,
+  eclipse: Eclipse,
+) {
+  require ephemeris.residual(minimum, eclipse.cycle.value(), eclipse.kind) == 0
+  claim fits(ephemeris, minimum, multiple, eclipse)
+
+  prove ephemeris.combined_variance(minimum, eclipse.cycle.value(), eclipse.kind) >= 0
+}
+
+// Raising any of the three uncertainties, or the multiple, never rules an eclipse out.
+pub proof fn more_doubt_keeps_every_candidate(
+  ephemeris: Ephemeris,
+  minimum: Minimum,
+  multiple: Positive,
+  wider_ephemeris: Ephemeris,
+  wider_minimum: Minimum,
+  wider_multiple: Positive,
+  eclipse: Eclipse,
+) {
+  require wider_ephemeris.reference == ephemeris.reference,
+    wider_ephemeris.period == ephemeris.period
+  require wider_ephemeris.secondary_phase == ephemeris.secondary_phase,
+    wider_minimum.time == minimum.time
+  require not wider_ephemeris.reference_uncertainty.is_below(ephemeris.reference_uncertainty)
+  require not wider_ephemeris.period_uncertainty.is_below(ephemeris.period_uncertainty)
+  require not wider_minimum.uncertainty.is_below(minimum.uncertainty)
+  require not wider_multiple.is_below(multiple)
+
+  claim if fits(ephemeris, minimum, multiple, eclipse) {
+    fits(wider_ephemeris, wider_minimum, wider_multiple, eclipse)
+  }
+
+  spec cycle = eclipse.cycle.value()
+  spec variance = ephemeris.combined_variance(minimum, cycle, eclipse.kind)
+  spec wider_variance = wider_ephemeris.combined_variance(wider_minimum, cycle, eclipse.kind)
+  square_grows(minimum.uncertainty, wider_minimum.uncertainty, one())
+  square_grows(ephemeris.reference_uncertainty, wider_ephemeris.reference_uncertainty, one())
+  square_grows(
+    ephemeris.period_uncertainty,
+    wider_ephemeris.period_uncertainty,
+    ephemeris.distance(cycle, eclipse.kind),
+  )
+  square_grows(multiple, wider_multiple, 1)
+  prove 0 <= variance <= wider_variance
+  product_grows(
+    variance,
+    squared(multiple.units.value()),
+    wider_variance,
+    squared(wider_multiple.units.value()),
+  )
+}
+
+proof fn square_grows(low: Number, high: Number, factor: Int) {
+  require 0 <= low.units.value() <= high.units.value()
+  claim 0 <= squared(low.units.value() * factor) <= squared(high.units.value() * factor)
+
+  prove squared(low.units.value()) <= squared(high.units.value())
+
+  mul_monotonic(squared(low.units.value()), squared(high.units.value()), squared(factor))
 }

@@ -1,4 +1,5 @@
 import big { Integer }
+import ./cycles { Cycles }
 import ./ephemeris { Eclipse, Ephemeris, Minimum }
 import ./number { Number }
 
@@ -26,3 +27,15 @@ pub fn seen(time: Str, uncertainty: Str = "0") -> Minimum {
 pub fn primary(cycle: Int) -> Eclipse { Eclipse.primary(Integer.from_int(cycle)) }
 
 pub fn secondary(cycle: Int) -> Eclipse { Eclipse.secondary(Integer.from_int(cycle)) }
+
+pub fn contains(set: Cycles, cycle: Int) -> Bool {
+  n = Integer.from_int(cycle)
+  match set {
+    :empty => false
+    :between(first, last) => first.compare(n) <= 0 and n.compare(last) <= 0
+    :up_to(last) => n.compare(last) <= 0
+    :onward(first) => first.compare(n) <= 0
+    :outside(last, first) => n.compare(last) <= 0 or first.compare(n) <= 0
+    :all => true
+  }
+}

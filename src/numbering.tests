@@ -1,4 +1,4 @@
-import ./helpers { exact, primary, secondary, seen, star }
+import ./helpers { contains, exact, primary, secondary, seen, star }
 
 fn numbered_as(verdict: Verdict) -> Eclipse? {
   if verdict is :numbered(timing) { timing.eclipse } else { none }
@@ -44,4 +44,79 @@ test "the only eclipse that fits needn't be the nearest" {
 test "a cycle number may be larger than an Int" {
   eclipse = numbered_as(classify(star(), seen("2e29"), exact("3"))) else panic("it's an exact hit")
   expect eclipse.cycle.decimal() == "99999999999999999999998775000"
+}
+
+// A small world in which ties are common, and an allowance may grow faster than the period.
+type Small = Int where 0 <= it <= 12
+type Tenths = Int where 1 <= it <= 9
+
+data World {
+  offset: i8,      // of the minimum from the reference, in tenths
+  period: Tenths,  // in whole days
+  phase: Tenths,
+  observed_error: Small,   // in tenths
+  reference_error: Small,  // in tenths
+  period_error: Small,     // in tenths
+  multiple: Tenths,        // in halves
+}
+
+// This model tries one eclipse, in plain Ints. It returns the residual in tenths if the eclipse
+// fits.
+fn World.try_eclipse(self, cycle: Int, is_secondary: Bool) -> Int? {
+  distance = 10 * cycle + if is_secondary { @phase } else { 0 }
+  residual = Int(@offset) - @period * distance
+  variance = (10 * @observed_error).pow(2)
+    + (10 * @reference_error).pow(2)
+    + (distance * @period_error).pow(2)
+  if (20 * residual).pow(2) <= @multiple.pow(2) * variance { residual } else { none }
+}
+
+fn World.check(self) {
+  ephemeris = Ephemeris {
+    reference: exact("2450000"),
+    reference_uncertainty: exact("{@reference_error}e-1"),
+    period: exact("{@period}"),
+    period_uncertainty: exact("{@period_error}e-1"),
+    secondary_phase: exact("{@phase}e-1"),
+  }
+
+  minimum = seen("{24_500_000 + Int(@offset)}e-1", "{@observed_error}e-1")
+  verdict = classify(ephemeris, minimum, exact("{@multiple * 5}e-1"))
+
+  var fitting = List<(Eclipse, Int)>()
+  for cycle in -40..=40 {
+    as_primary = @try_eclipse(cycle, false)
+    as_secondary = @try_eclipse(cycle, true)
+    if as_primary is some(residual) { fitting.push((primary(cycle), residual)) }
+    if as_secondary is some(residual) { fitting.push((secondary(cycle), residual)) }
+    if verdict is :ambiguous(found) {
+      expect contains(found.primary, cycle) == (as_primary is not none)
+      expect contains(found.secondary, cycle) == (as_secondary is not none)
+    }
+  }
+
+  match verdict {
+    :numbered(timing) => {
+      expect fitting.size == 1
+      expect timing.eclipse == fitting[0].0 and timing.residual == exact("{fitting[0].1}e-1")
+    }
+    :ambiguous(_) => { expect fitting.size > 1 }
+    :no_fit => { expect fitting.is_empty() }
+  }
+}
+
+test "agrees with trying each eclipse in turn" (world: World) { world.check() }
+
+test "agrees at each time, as the verdicts change" {
+  for offset in -120..=120 {
+    World {
+      offset: i8(offset),
+      period: 2,
+      phase: 3,
+      observed_error: 1,
+      reference_error: 0,
+      period_error: 1,
+      multiple: 3,
+    }.check()
+  }
 }

@@ -1,17 +1,7 @@
+import ./helpers { contains }
+
 fn solved(a: Int, b: Int, c: Int) -> Cycles {
   Quadratic { a: Integer.from_int(a), b: Integer.from_int(b), c: Integer.from_int(c) }.solve()
-}
-
-fn contains(set: Cycles, cycle: Int) -> Bool {
-  n = Integer.from_int(cycle)
-  match set {
-    :empty => false
-    :between(first, last) => first.compare(n) <= 0 and n.compare(last) <= 0
-    :up_to(last) => n.compare(last) <= 0
-    :onward(first) => first.compare(n) <= 0
-    :outside(last, first) => n.compare(last) <= 0 or first.compare(n) <= 0
-    :all => true
-  }
 }
 
 test "every small quadratic agrees with trying each number" {
