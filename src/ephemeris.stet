@@ -83,6 +83,13 @@ pub spec fn is_root(root: Int, variance: Int) -> Bool {
   root >= 0 and squared(root) * squared(one()) <= variance < squared(root + 1) * squared(one())
 }
 
+pub spec fn Ephemeris.is_nearest(self, minimum: Minimum, eclipse: Eclipse) -> Bool {
+  every other: Eclipse {
+    @residual(minimum, eclipse.cycle.value(), eclipse.kind).abs()
+      <= @residual(minimum, other.cycle.value(), other.kind).abs()
+  }
+}
+
 // A prediction is less certain the further it is from the reference, on whichever side, unless the
 // period is said to be exact.
 pub proof fn uncertainty_grows_with_distance(ephemeris: Ephemeris, near: Eclipse, far: Eclipse) {
@@ -165,7 +172,7 @@ pub fn Ephemeris.timing(self, minimum: Minimum, eclipse: Eclipse) -> Timing {
 
   unit = scale()
   series = @series(minimum, eclipse.kind)
-  residual = series.residual_at_zero.sub(series.period.mul(eclipse.cycle))
+  residual = series.residual_in(eclipse.cycle)
   drift = series.drift_at_zero.add(series.drift_per_cycle.mul(eclipse.cycle))
   variance = series.fixed_variance.add(drift.mul(drift))
   prove variance.value() == series.variance(eclipse.cycle.value())
@@ -183,4 +190,35 @@ fn standard_deviation(variance: Integer) -> Number {
   claim is_root(result.units.value(), variance.value())
 
   Number { units: floor_sqrt(floor_div(variance, scale().mul(scale()))) }
+}
+
+// Returns the eclipse that's predicted closest in time to a minimum, whether or not it fits. Of two
+// that are equally close, the primary is chosen.
+pub fn Ephemeris.nearest(self, minimum: Minimum) -> Eclipse {
+  claim @is_nearest(minimum, result)
+
+  primaries = @series(minimum, :primary)
+  secondaries = @series(minimum, :secondary)
+  primary = primaries.nearest_cycle()
+  secondary = secondaries.nearest_cycle()
+  if primaries.residual_in(primary).abs().compare(secondaries.residual_in(secondary).abs()) <= 0 {
+    Eclipse.primary(primary)
+  } else {
+    Eclipse.secondary(secondary)
+  }
+}
+
+fn Series.nearest_cycle(self) -> Integer {
+  proved require @period.value() > 0
+  claim every n: Integer {
+    @residual(result.value()).abs() <= @residual(n.value()).abs()
+  }
+
+  floor_div(@residual_at_zero.mul_int(2).add(@period), @period.mul_int(2))
+}
+
+fn Series.residual_in(self, cycle: Integer) -> Integer {
+  claim result.value() == @residual(cycle.value())
+
+  @residual_at_zero.sub(@period.mul(cycle))
 }

@@ -36,3 +36,11 @@ test "values that make no sense can't go in an ephemeris" {
   expect Phase.of(exact(each("0", "1", "-0.5", "1.5"))) is none
   expect Phase.of(exact(each("1e-30", "0.999999"))) is not none
 }
+
+test "the nearest eclipse may be in the next cycle, and a tie goes to the primary" {
+  eccentric = star(phase: "0.3")
+  expect eccentric.nearest(seen("2450000.3")) == primary(0)
+  expect eccentric.nearest(seen(each("2450000.31", "2450001.29"))) == secondary(0)
+  expect eccentric.nearest(seen("2450001.3")) == primary(1)
+  expect eccentric.nearest(seen("2449999.2")) == secondary(-1)
+}

@@ -3,9 +3,9 @@ import ./candidates { Candidates, fits }
 import ./ephemeris { Eclipse, Ephemeris, Minimum, Positive, Timing }
 
 pub type Verdict =
-  | numbered(Timing)       // Exactly one eclipse fits.
-  | ambiguous(Candidates)  // More than one does.
-  | no_fit
+  | numbered(Timing)         // Exactly one eclipse fits.
+  | ambiguous(Candidates)    // More than one does.
+  | no_fit(nearest: Timing)  // None does, not even this one, which is the closest in time.
 
 // An eclipse fits if its residual is at most `multiple` times the combined uncertainty. Every
 // minimum gets a verdict, which depends on no other minimum.
@@ -30,13 +30,15 @@ pub fn classify(ephemeris: Ephemeris, minimum: Minimum, multiple: Positive) -> V
     }
   }
 
-  claim if result is :no_fit {
-    every eclipse: Eclipse { not fits(ephemeris, minimum, multiple, eclipse) }
+  claim if result is :no_fit(nearest) {
+    ephemeris.is_timing(minimum, nearest)
+      and ephemeris.is_nearest(minimum, nearest.eclipse)
+      and every eclipse: Eclipse { not fits(ephemeris, minimum, multiple, eclipse) }
   }
 
   found = Candidates.find(ephemeris, minimum, multiple)
   match found.sample() {
-    :nothing => :no_fit
+    :nothing => :no_fit(ephemeris.timing(minimum, ephemeris.nearest(minimum)))
     :only(eclipse) => :numbered(ephemeris.timing(minimum, eclipse))
     :several(_, _) => :ambiguous(found)
   }

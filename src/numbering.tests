@@ -22,12 +22,20 @@ test "a residual of exactly the allowance fits, and the least bit more doesn't" 
   hair = "{"0".repeat(26)}1"
   expect classify(ephemeris, seen(each("2450000.015", "2449999.985"), "0.004"), exact("3"))
     is :numbered(_)
-  expect classify(ephemeris, seen("2450000.015{hair}", "0.004"), exact("3")) is :no_fit
+  expect classify(ephemeris, seen("2450000.015{hair}", "0.004"), exact("3")) is :no_fit(_)
 }
 
 test "a minimum halfway between two eclipses fits both or neither" {
   expect classify(star(), seen("2450000.5", "0.25"), exact("2")) is :ambiguous(_)
-  expect classify(star(), seen("2450000.5", "0.249"), exact("2")) is :no_fit
+  expect classify(star(), seen("2450000.5", "0.249"), exact("2")) is :no_fit(_)
+}
+
+test "if nothing fits, the nearest eclipse is given" {
+  expect classify(star(), seen("2449998.9", "0.01"), exact("3")) == :no_fit(Timing {
+    eclipse: secondary(-1),
+    residual: exact("-0.1"),
+    uncertainty: exact("0.01"),
+  })
 }
 
 test "an exact hit is still ambiguous far from the reference, on either side" {
@@ -101,7 +109,7 @@ fn World.check(self) {
       expect timing.eclipse == fitting[0].0 and timing.residual == exact("{fitting[0].1}e-1")
     }
     :ambiguous(_) => { expect fitting.size > 1 }
-    :no_fit => { expect fitting.is_empty() }
+    :no_fit(_) => { expect fitting.is_empty() }
   }
 }
 
