@@ -90,6 +90,27 @@ pub fn Candidates.sample(self) -> Sample<Eclipse> {
   }
 }
 
+// Returns the candidates in order of time, or none if there are more than `limit`.
+pub fn Candidates.list(self, limit: Size) -> List<Eclipse>? {
+  claim if result is some(eclipses) {
+    every eclipse: Eclipse { eclipses.has(eclipse) == @has(eclipse) }
+  }
+
+  primaries = try @primary.list(limit)
+  secondaries = try @secondary.list(limit)
+  if primaries.size + secondaries.size > limit { return none }
+  var eclipses = primaries.map(cycle => Eclipse.primary(cycle))
+    + secondaries.map(cycle => Eclipse.secondary(cycle))
+
+  // The sort is stable, so each primary stays ahead of its secondary.
+  eclipses.sort_with((a, b) => a.cycle.compare(b.cycle) < 0)
+  eclipses
+}
+
+pub Candidates is Shown {
+  fn text(self) -> Text { "primary in {@primary}; secondary in {@secondary}" }
+}
+
 // A minimum at just the time predicted for an eclipse always fits it, even with no uncertainty.
 pub proof fn exact_hit_fits(
   ephemeris: Ephemeris,

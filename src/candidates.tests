@@ -1,4 +1,4 @@
-import ./helpers { exact, seen, star }
+import ./helpers { exact, primary, secondary, seen, star }
 
 fn between(first: Int, last: Int) -> Cycles {
   :between(Integer.from_int(first), Integer.from_int(last))
@@ -27,4 +27,31 @@ test "if the allowance grows as fast as the period, the candidates have no end" 
 test "if it grows faster, distant eclipses fit on both sides" {
   expect Candidates.find(star(period_uncertainty: "1"), seen("2450200"), exact("3")).primary
     == :outside(Integer.from_int(-200), Integer.from_int(40))
+}
+
+test "candidates are listed in order of time, if they're within the limit" {
+  found = Candidates { primary: between(-1, 0), secondary: between(-2, 0) }
+  expect found.list(5) == [secondary(-2), primary(-1), secondary(-1), primary(0), secondary(0)]
+  expect found.list(each(0..5)) is none
+}
+
+test "candidates of one kind are listed" {
+  expect Candidates { primary: :empty, secondary: between(7, 8) }.list(2)
+    == [secondary(7), secondary(8)]
+}
+
+test "a huge or endless set isn't listed" {
+  cycles = each(between(0, Int.max_value()), Cycles.all, Cycles.onward(Integer.from_int(0)))
+  expect Candidates { primary: cycles, secondary: :empty }.list(20) is none
+}
+
+test "a set of any size can be described" {
+  (low, high) = (Integer.from_int(-3), Integer.from_int(4))
+  expect Candidates { primary: between(5, 5), secondary: between(-3, 4) }.text()
+    == "primary in cycle 5; secondary in cycles -3 to 4"
+  expect Candidates { primary: :up_to(low), secondary: :onward(high) }.text()
+    == "primary in cycles up to -3; secondary in cycles from 4 on"
+  expect Candidates { primary: :outside(low, high), secondary: :all }.text()
+    == "primary in cycles up to -3 and from 4 on; secondary in all cycles"
+  expect Cycles.empty.text() == "no cycles"
 }

@@ -67,3 +67,44 @@ pub fn Cycles.sample(self) -> Sample<Integer> {
     :all => :several(Integer.from_int(0), Integer.from_int(1))
   }
 }
+
+// Returns the members in rising order, or none if there are more than `limit`.
+pub fn Cycles.list(self, limit: Size) -> List<Integer>? {
+  claim if result is some(members) {
+    every cycle: Integer { members.has(cycle) == @has(cycle.value()) }
+  }
+
+  if self is :empty { return [] }
+  :between(first, last) = self else return none
+  var members = List<Integer>(), next = first
+  while next.compare(last) <= 0 {
+    invariant next.value() >= first.value(), next.value() <= last.value() + 1 or next == first
+    invariant every cycle: Integer {
+      members.has(cycle) == (first.value() <= cycle.value() < next.value())
+    }
+
+    if members.size == limit { return none }
+    prove every cycle: Integer { (cycle == next) == (cycle.value() == next.value()) } by {
+      cycle.equals_by_value(next)
+    }
+
+    members.push(next)
+    next = next.add_int(1)
+  }
+
+  members
+}
+
+pub Cycles is Shown {
+  fn text(self) -> Text {
+    match self {
+      :empty => "no cycles"
+      :between(first, last) if first == last => "cycle {first}"
+      :between(first, last) => "cycles {first} to {last}"
+      :up_to(last) => "cycles up to {last}"
+      :onward(first) => "cycles from {first} on"
+      :outside(last, first) => "cycles up to {last} and from {first} on"
+      :all => "all cycles"
+    }
+  }
+}

@@ -84,7 +84,7 @@ fn Quadratic.solve_upward(self) -> Cycles {
     at_most_floor(-n.value(), -first.value(), root.value() + @b.value(), twice_a.value())
   }
 
-  :between(first, last)
+  if first.compare(last) <= 0 { :between(first, last) } else { :empty }
 }
 
 pub fn floor_div(dividend: Integer, divisor: Integer) -> Integer {

@@ -22,6 +22,11 @@ test "a root is a solution" {
   expect solved(-1, 1, 6) == :outside(Integer.from_int(-2), Integer.from_int(3))
 }
 
+test "roots with no whole number between them leave no ends in the answer" {
+  expect solved(9, -9, 2) == :empty
+  expect solved(-9, 9, -1) == :all
+}
+
 test "a huge square root steps up at each square" (seed: u64, power: u8) {
   root = Integer.from_i128(seed).add_int(1).pow(Int(power) % 24 + 1)
   expect floor_sqrt(root.mul(root)) == root
