@@ -1,0 +1,57 @@
+// Writes verdicts as CSV. The numeric columns only ever describe an eclipse that fits.
+import csv
+import ./ephemeris { Ephemeris, Positive, Timing }
+import ./number { Places }
+import ./numbering { classify }
+import ./observations { Observation }
+
+pub const header = "line,time,status,cycle,type,residual,uncertainty,note\n"
+
+pub data Report {
+  ephemeris: Ephemeris,
+  multiple: Positive,
+  places: Places,
+  max_listed: Size,  // More candidates than this share one row, which gives them as ranges.
+}
+
+// Returns the rows for one minimum. There's always at least one.
+pub fn Report.rows(self, observation: Observation) -> Text {
+  var out = csv.Writer.for_programs(',', line_ending: :lf)
+  minimum = observation.minimum
+  match classify(@ephemeris, minimum, @multiple) {
+    :numbered(timing) => out.write_row(@row(observation, "numbered", timing, ""))
+    :ambiguous(found) => if found.list(@max_listed) is some(eclipses) {
+      for index, eclipse in eclipses {
+        note = "candidate {index + 1} of {eclipses.size}"
+        out.write_row(@row(observation, "ambiguous", @ephemeris.timing(minimum, eclipse), note))
+      }
+    } else {
+      out.write_row(@row(observation, "ambiguous", none, "candidates: {found}"))
+    }
+    :no_fit(nearest) => out.write_row(@row(observation, "no-fit", none, @describe_miss(nearest)))
+  }
+
+  out.take_text()
+}
+
+fn Report.row(self, observation: Observation, status: Str, fit: Timing?, note: Str) -> List<Text> {
+  var cells: List<Text> = ["{observation.line}", "{observation.minimum.time}", status]
+  if fit is some(timing) {
+    cells.push("{timing.eclipse.cycle}")
+    cells.push(timing.eclipse.kind.name)
+    cells.push(timing.residual.to_fixed(@places))
+    cells.push(timing.uncertainty.to_fixed(@places))
+  } else {
+    cells.grow_by(4, "")
+  }
+
+  cells.push(note)
+  cells
+}
+
+fn Report.describe_miss(self, nearest: Timing) -> Text {
+  residual = nearest.residual.to_fixed(@places)
+  uncertainty = nearest.uncertainty.to_fixed(@places)
+  "nearest: {nearest.eclipse.kind.name} in cycle {nearest.eclipse.cycle}; "
+    + "residual {residual} +/- {uncertainty}"
+}
