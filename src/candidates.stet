@@ -60,9 +60,7 @@ fn fitting_cycles(
   } by {
     spec n = cycle.value()
     prove residual_squared.at(n) == squared(series.residual(n))
-    prove residual_squared.at(n) == squared(ephemeris.residual(minimum, n, kind))
     prove variance.at(n) == series.variance(n)
-    prove variance.at(n) == ephemeris.combined_variance(minimum, n, kind)
     prove allowed.at(n)
       == ephemeris.combined_variance(minimum, n, kind) * squared(multiple.units.value())
     prove excess.at(n) == residual_squared.at(n) * squared(one()) - allowed.at(n)
@@ -120,8 +118,6 @@ pub proof fn exact_hit_fits(
 ) {
   require ephemeris.residual(minimum, eclipse.cycle.value(), eclipse.kind) == 0
   claim fits(ephemeris, minimum, multiple, eclipse)
-
-  prove ephemeris.combined_variance(minimum, eclipse.cycle.value(), eclipse.kind) >= 0
 }
 
 // Raising any of the three uncertainties, or the multiple, never rules an eclipse out.
@@ -158,7 +154,6 @@ pub proof fn more_doubt_keeps_every_candidate(
     ephemeris.distance(cycle, eclipse.kind),
   )
   square_grows(multiple, wider_multiple, 1)
-  prove 0 <= variance <= wider_variance
   product_grows(
     variance,
     squared(multiple.units.value()),
@@ -170,8 +165,4 @@ pub proof fn more_doubt_keeps_every_candidate(
 proof fn square_grows(low: Number, high: Number, factor: Int) {
   require 0 <= low.units.value() <= high.units.value()
   claim 0 <= squared(low.units.value() * factor) <= squared(high.units.value() * factor)
-
-  prove squared(low.units.value()) <= squared(high.units.value())
-
-  mul_monotonic(squared(low.units.value()), squared(high.units.value()), squared(factor))
 }

@@ -175,8 +175,6 @@ pub fn Ephemeris.timing(self, minimum: Minimum, eclipse: Eclipse) -> Timing {
   residual = series.residual_in(eclipse.cycle)
   drift = series.drift_at_zero.add(series.drift_per_cycle.mul(eclipse.cycle))
   variance = series.fixed_variance.add(drift.mul(drift))
-  prove variance.value() == series.variance(eclipse.cycle.value())
-  prove variance.value() == @combined_variance(minimum, eclipse.cycle.value(), eclipse.kind)
   Timing {
     eclipse,
     residual: Number { units: residual.div_rounded(unit, :half_even) else panic("it isn't zero") },

@@ -116,6 +116,7 @@ proof fn complete_the_square(q: Quadratic, n: Int) {
   spec b = q.b.value()
   claim (q.at(n) <= 0) == ((2 * a * n + b) * (2 * a * n + b) <= b * b - 4 * a * q.c.value())
 
+  // The two sides differ by 4a times the quadratic, and 4a is positive.
   prove 4 * a * q.at(n) == (2 * a * n + b) * (2 * a * n + b) - (b * b - 4 * a * q.c.value())
 }
 
