@@ -18,13 +18,29 @@ pub fn scale() -> Integer {
   Integer.from_i128(1_000_000_000_000_000_000_000_000_000_000)
 }
 
-pub fn Number.of(whole: Int) -> Number { Number { units: scale().mul_int(whole) } }
+pub fn Number.of(whole: Int) -> Number {
+  claim result.units.value() == whole * scale().value()
 
-pub fn Number.is_negative(self) -> Bool { @units.negative }
+  Number { units: scale().mul_int(whole) }
+}
 
-pub fn Number.is_positive(self) -> Bool { not @units.negative and not @units.is_zero() }
+pub fn Number.is_negative(self) -> Bool {
+  claim result == (@units.value() < 0)
 
-pub fn Number.is_below(self, other: Number) -> Bool { @units.compare(other.units) < 0 }
+  @units.compare(Integer.from_int(0)) < 0
+}
+
+pub fn Number.is_positive(self) -> Bool {
+  claim result == (@units.value() > 0)
+
+  @units.compare(Integer.from_int(0)) > 0
+}
+
+pub fn Number.is_below(self, other: Number) -> Bool {
+  claim result == (@units.value() < other.units.value())
+
+  @units.compare(other.units) < 0
+}
 
 fn power_of_ten(exponent: Size) -> Integer { Integer.from_int(10).pow(exponent) }
 
