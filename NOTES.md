@@ -15,3 +15,17 @@
 5. A prediction's uncertainty grows with its distance from the reference, equally in both directions.
 6. Admitting to more uncertainty never rules an eclipse out.
 7. No minimum is dropped or misread. Input that can't be read exactly is refused, with its line.
+
+## Other rules
+- A number may have 30 digits on each side of the point, and an exponent. A longer one is refused.
+- The period and the multiple must be above 0, and the secondary's phase between 0 and 1, exclusive.
+- An uncertainty may be 0, which means exact. It can't be negative or left blank.
+- The only eclipse that fits needn't be the nearest in time, since one further from the reference is
+  less certain. The minimum gets the number of the one that fits.
+- If the multiple times the period's uncertainty is as large as the period, endlessly many eclipses
+  fit. Every minimum is then ambiguous, and its candidates are ranges with open ends.
+- If nothing fits and a primary and a secondary are equally near, the primary is given as the nearest.
+- Each minimum is judged alone. Two may get the same number, and results keep the input's order.
+- One bad row refuses the whole file, and no results are printed.
+- Column names ignore case, spaces around a cell are dropped, and rows of empty cells are skipped.
+- Printed residuals and uncertainties are rounded half to even. Verdicts use the unrounded values.
