@@ -61,6 +61,10 @@ fn fitting_cycles(
     spec n = cycle.value()
     prove residual_squared.at(n) == squared(series.residual(n))
     prove variance.at(n) == series.variance(n)
+
+    // Each quadratic equals its term in `fits`.
+    prove residual_squared.at(n) == squared(ephemeris.residual(minimum, n, kind))
+      and variance.at(n) == ephemeris.combined_variance(minimum, n, kind)
     prove allowed.at(n)
       == ephemeris.combined_variance(minimum, n, kind) * squared(multiple.units.value())
     prove excess.at(n) == residual_squared.at(n) * squared(one()) - allowed.at(n)
@@ -118,6 +122,9 @@ pub proof fn exact_hit_fits(
 ) {
   require ephemeris.residual(minimum, eclipse.cycle.value(), eclipse.kind) == 0
   claim fits(ephemeris, minimum, multiple, eclipse)
+
+  // The allowance is made of squares, so it's never below zero.
+  prove ephemeris.combined_variance(minimum, eclipse.cycle.value(), eclipse.kind) >= 0
 }
 
 // Raising any of the three uncertainties, or the multiple, never rules an eclipse out.

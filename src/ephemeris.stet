@@ -101,6 +101,21 @@ pub proof fn uncertainty_grows_with_distance(ephemeris: Ephemeris, near: Eclipse
   claim if near_distance < far_distance and ephemeris.period_uncertainty.units.value() > 0 {
     near_variance < far_variance
   }
+
+  // Only the period's share of the variance depends on the eclipse.
+  square_follows_size(
+    ephemeris.period_uncertainty.units.value(),
+    ephemeris.distance(near.cycle.value(), near.kind),
+    ephemeris.distance(far.cycle.value(), far.kind),
+  )
+}
+
+proof fn square_follows_size(factor: Int, a: Int, b: Int) {
+  claim if a.abs() == b.abs() { squared(factor * a) == squared(factor * b) }
+  claim if a.abs() < b.abs() and factor > 0 { squared(factor * a) < squared(factor * b) }
+
+  // Squaring drops the signs, which leaves an inequality between positive numbers.
+  prove if a.abs() < b.abs() { squared(a) < squared(b) }
 }
 
 // ## Measuring
