@@ -5,6 +5,9 @@
   so they're taken to be. That's right for a reference near the middle of the data that it came from.
 - **Is the secondary's phase exact?** SPEC.md gives it no uncertainty, so it's taken to be exact, and
   the same in every cycle.
+- **Should a row be left out by putting # before it?** That can't be told from a row whose id is
+  `#1`, and rule 7 comes first. So below the header, a # line with a comma is read as a row, and gets
+  a verdict or refuses the file. To leave a row out, move it above the header as a comment.
 
 ## What must always hold
 1. A minimum gets a number only if that eclipse fits it and no other cycle or type does.

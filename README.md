@@ -39,7 +39,9 @@ prints:
     5,2425001,ambiguous,-10000,primary,0.500000,0.400125,candidate 1 of 2
     5,2425001,ambiguous,-10000,secondary,-0.500000,0.400109,candidate 2 of 2
 
-- With no file, it reads standard input. Other columns and lines that begin with # are ignored.
+- With no file, it reads standard input. Other columns are ignored.
+- A line that begins with # is a comment, unless it's below the header and has a comma. Then it's a
+  row like any other, so the id `#1` is accepted and the time `#N/A` is refused.
 - `-k` or `--multiple` sets the multiple (3 by default), and `--places` the decimal places (6).
 - Each candidate gets a row. If there are more than `--max-listed` (20), one row gives them all as
   ranges, as in `candidates: primary in cycles 91 to 111; secondary in cycles 91 to 110`.

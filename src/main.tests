@@ -74,6 +74,16 @@ test "a bad row prints no results" with scenarios {
   })
 }
 
+test "a row that begins with # gets a verdict or a refusal" with scenarios {
+  with_tool(() => {
+    expect run_command(star(phase: "0.5"), input: "id,time,uncertainty\n#1,2450003,0.001\n")
+      == printed(["2,2450003,numbered,1,secondary,0.000000,0.001000,"])
+    refused = run_command(star(), input: "time,uncertainty\n#N/A,0.001\n")
+    expect refused.exit_code == 1 and refused.stdout == ""
+    expect refused.stderr.starts_with("eclipses: line 2: the time must be a number")
+  })
+}
+
 test "a missing file is reported" with scenarios {
   with_tool(() => {
     expect run_command("{star()} x")

@@ -7,13 +7,19 @@ pub data Observation { line: Int, minimum: Minimum }
 
 pub data BadInput { line: Int, problem: Text }
 
+const byte_order_mark = "\u{feff}"
+
 // The header has to name the columns `time` and `uncertainty`, and any others are ignored. So are
-// blank lines, rows of empty cells and lines that begin with #.
+// blank lines, rows of empty cells and comments.
 pub fn parse(input: [u8]) -> List<Observation> {
-  var rows = csv.named_line_reader_with(csv.Options { comment: '#' })
+  var rows = csv.named_line_reader(',')
   var observations = List<Observation>(), has_header = false
-  for line in input.split('\n') {
-    step = rows.add_line(line.trim_end())
+  for untrimmed in (input.strip_prefix(byte_order_mark) else input).split('\n') {
+    line = untrimmed.trim_end()
+    is_skipped = not rows.is_mid_row() and is_comment(line, has_header)
+
+    // The reader gets a blank line in place of a skipped one, so that it still counts it.
+    step = rows.add_line(if is_skipped { "".bytes } else { line })
     if step is :invalid(reason) { fail malformed(rows, reason) }
     if not has_header and not rows.names.is_empty() {
       for name in ["time", "uncertainty"] { _ = column(rows, name) }
@@ -33,8 +39,26 @@ pub fn parse(input: [u8]) -> List<Observation> {
   observations
 }
 
+fn is_comment(line: [u8], is_below_header: Bool) -> Bool {
+  // A row may begin with # too, as in "#1" or "#N/A", but its cells have a comma between them.
+  claim if is_below_header and line.has(',') { not result }
+
+  // A lone CR may be a line ending with rows after it, so it's left for the reader to refuse.
+  line.starts_with("#") and not line.has('\r') and not (is_below_header and line.has(','))
+}
+
+fn bad_row(rows: csv.LineReader, problem: Str) -> BadInput {
+  hint = if not rows.names.is_empty() and rows.raw_lines().starts_with("#") {
+    " (below the header, a # line with a comma is a row, not a comment)"
+  } else {
+    ""
+  }
+
+  BadInput { line: rows.line, problem: "{problem}{hint}" }
+}
+
 fn malformed(rows: csv.LineReader, reason: csv.ErrorKind) -> BadInput {
-  BadInput { line: rows.line, problem: "{reason.message()}" }
+  bad_row(rows, "{reason.message()}")
 }
 
 fn column(rows: csv.LineReader, name: Str) -> Int {
@@ -49,11 +73,11 @@ fn column(rows: csv.LineReader, name: Str) -> Int {
 fn read_row(rows: csv.LineReader) -> Observation {
   time = read_number(rows, "time")
   uncertainty = Uncertainty.of(read_number(rows, "uncertainty"))
-    else fail BadInput { line: rows.line, problem: "the uncertainty can't be negative" }
+    else fail bad_row(rows, "the uncertainty can't be negative")
   Observation { line: rows.line, minimum: Minimum { time, uncertainty } }
 }
 
 fn read_number(rows: csv.LineReader, name: Str) -> Number {
   Number.read(rows.row[column(rows, name)].trim())
-    else fail BadInput { line: rows.line, problem: "the {name} {Number.misfit}" }
+    else fail bad_row(rows, "the {name} {Number.misfit}")
 }

@@ -23,6 +23,34 @@ test "columns are found by name, and comments and blank rows are skipped" {
   ]
 }
 
+test "a row whose first cell begins with # is read" {
+  expect parse("id,time,uncertainty\n{each("#1", "# 1", "#", "\"#1\"")},2450003,0.001\n")
+    == [Observation { line: 2, minimum: seen("2450003", "0.001") }]
+}
+
+test "a bad row that begins with # is refused, and not taken for a comment" {
+  hint = " (below the header, a # line with a comma is a row, not a comment)"
+  expect refusal("{header}{each("#N/A,0.001", "#N/A,#N/A", "#5,0.1", "# cloudy, windy")}\n")
+    == "2: the time {Number.misfit}{hint}"
+  expect refusal("id,time,uncertainty\n{each("#1,5", "#1,5,0.1,Kim")}\n")
+    == "2: a row has a different number of cells than the header{hint}"
+}
+
+test "a comment may have quotes, and above the header commas too" {
+  expect parse("{each("", "\u{feff}")}# Algol, 6\" lens\n#a,b\n{header}# 8\" lens\n5,0")
+    == [Observation { line: 5, minimum: seen("5") }]
+}
+
+test "a line of a quoted cell isn't a comment" {
+  expect parse("time,uncertainty,note\n5,0,\"plate\n#2\"\n6,0,\n")
+    == [Observation { line: 2, minimum: seen("5") }, Observation { line: 4, minimum: seen("6") }]
+}
+
+test "a comment can't hide rows behind a lone CR" {
+  expect refusal("# a\rtime,uncertainty\r5,0\n{header}").starts_with("1: a CR isn't")
+  expect refusal("{header}# a\r5,0\n").starts_with("2: a CR isn't")
+}
+
 test "a header alone has no minima" { expect parse(header).is_empty() }
 
 test "a missing header is refused, so the first minimum isn't taken for one" {
@@ -46,6 +74,37 @@ test "no minimum is dropped or changed" (written: List<(Int, u32)>) {
   expect parse("{header}{rows.join("\n")}").map(observation => observation.minimum)
     == written.map(((time, error)) => seen("{time}e-9", "{error}e-9"))
 }
+
+table Label | cell: Str {
+  blank     | ""
+  word      | "Kim"
+  numbered  | "#1"
+  spaced    | "# 1"
+  missing   | "#N/A"
+  quoted    | "\"#1, A\""
+  two_lines | "\"plate\n#2\""
+}
+
+table Filler  | lines: Str {
+  nothing     | ""
+  blank       | "\r\n"
+  comment     | "# 6\" lens\n"
+  empty_cells | ", ,\n"
+}
+
+test "each minimum keeps its line, whatever is around it" (written: List<(Filler, Label, i8, u8)>) {
+  order = each([0, 1, 2], [0, 2, 1], [1, 0, 2], [1, 2, 0], [2, 0, 1], [2, 1, 0])
+  var input = in_order(["id", "time", "uncertainty"], order), expected = List<Observation>()
+  for (filler, label, time, error) in written {
+    input.add(filler.lines)
+    expected.push(Observation { line: input.count("\n") + 1, minimum: seen("{time}", "{error}") })
+    input.add(in_order([label.cell, "{time}", "{error}"], order))
+  }
+
+  expect parse(input) == expected
+}
+
+fn in_order(cells: List<Text>, order: [Int]) -> Text { order.map(at => cells[at]).join(",") + "\n" }
 
 test "damaged input is read or refused, without a panic" (position: u8, new_byte: u8?) {
   var input = copy "# a\ntime,uncertainty,by\n1.5,1e-3,\"A, B\"\r\n-2,0,\n".bytes
