@@ -70,7 +70,24 @@ fn column(rows: csv.LineReader, name: Str) -> Int {
     else panic("there's one")
 }
 
+// Two ditto marks (") on different lines are valid CSV for one long cell, which would swallow a
+// minimum.
+fn joins_minima(rows: csv.LineReader) -> Bool {
+  if not rows.row.any(cell => cell.has('\n')) { return false }
+  time_column = column(rows, "time")
+  rows.raw_lines().split('\n').list().count(line => has_number_in(line, time_column)) > 1
+}
+
+// Quotes are taken for plain characters here.
+fn has_number_in(line: [u8], position: Int) -> Bool {
+  line.split(',').get(position) is some(cell) and Number.read(cell.trim().utf8_lossy()) is not none
+}
+
 fn read_row(rows: csv.LineReader) -> Observation {
+  if joins_minima(rows) {
+    fail bad_row(rows, "a quoted cell joins lines that each look like a minimum")
+  }
+
   time = read_number(rows, "time")
   uncertainty = Uncertainty.of(read_number(rows, "uncertainty"))
     else fail bad_row(rows, "the uncertainty can't be negative")

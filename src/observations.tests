@@ -51,6 +51,13 @@ test "a comment can't hide rows behind a lone CR" {
   expect refusal("{header}# a\r5,0\n").starts_with("2: a CR isn't")
 }
 
+test "ditto marks can't fold two minima into one row" {
+  folded = "3: a quoted cell joins lines that each look like a minimum"
+  expect refusal("time,uncertainty,by\n1,0,Kim\n2,0,\"\n3,0,\"\n") == folded
+  expect refusal("by,time,uncertainty\nKim,1,0\n\",2,0\n\",3,0\n") == folded
+  expect refusal("time,by,uncertainty\n1,Kim,0\n2,\",0\n\n 3 ,\",0\n") == folded
+}
+
 test "a header alone has no minima" { expect parse(header).is_empty() }
 
 test "a missing header is refused, so the first minimum isn't taken for one" {
