@@ -16,7 +16,7 @@ pub fn parse(input: [u8]) -> List<Observation> {
   var observations = List<Observation>(), has_header = false
   for untrimmed in (input.strip_prefix(byte_order_mark) else input).split('\n') {
     line = untrimmed.trim_end()
-    is_skipped = not rows.is_mid_row() and is_comment(line, has_header)
+    is_skipped = not rows.is_mid_row() and (is_empty_row(line) or is_comment(line, has_header))
 
     // The reader gets a blank line in place of a skipped one, so that it still counts it.
     step = rows.add_line(if is_skipped { "".bytes } else { line })
@@ -38,6 +38,8 @@ pub fn parse(input: [u8]) -> List<Observation> {
 
   observations
 }
+
+fn is_empty_row(line: [u8]) -> Bool { line.all(byte => byte == ',' or byte.is_space()) }
 
 fn is_comment(line: [u8], is_below_header: Bool) -> Bool {
   // A row may begin with # too, as in "#1" or "#N/A", but its cells have a comma between them.

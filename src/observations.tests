@@ -58,6 +58,10 @@ test "ditto marks can't fold two minima into one row" {
   expect refusal("time,by,uncertainty\n1,Kim,0\n2,\",0\n\n 3 ,\",0\n") == folded
 }
 
+test "a row of empty cells is skipped at any width, and above the header too" {
+  expect parse(",\n{header}, ,,\n\"\",\"\"\n5,0") == [Observation { line: 5, minimum: seen("5") }]
+}
+
 test "a header alone has no minima" { expect parse(header).is_empty() }
 
 test "a missing header is refused, so the first minimum isn't taken for one" {
