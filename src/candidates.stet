@@ -16,6 +16,9 @@ pub spec fn Candidates.has(self, eclipse: Eclipse) -> Bool {
   }
 }
 
+// How many candidates there are, or none if there's no end to them.
+pub spec fn Candidates.count(self) -> Int? { (try @primary.count()) + (try @secondary.count()) }
+
 // |residual| <= multiple × combined uncertainty, with both sides squared.
 pub spec fn fits(
   ephemeris: Ephemeris,
@@ -92,8 +95,17 @@ pub fn Candidates.sample(self) -> Sample<Eclipse> {
   }
 }
 
+// Each eclipse is strictly later than those before it, so none is repeated.
+pub spec fn is_in_time_order(eclipses: [Eclipse]) -> Bool {
+  every j in 0..eclipses.size {
+    every i in 0..j { eclipses[i].is_before(eclipses[j]) }
+  }
+}
+
 // Returns the candidates in order of time, or none if there are more than `limit`.
 pub fn Candidates.list(self, limit: Size) -> List<Eclipse>? {
+  claim (result is not none) == (@count() is some(count) and count <= limit)
+  claim if result is some(eclipses) { @count() == eclipses.size and is_in_time_order(eclipses) }
   claim if result is some(eclipses) {
     every eclipse: Eclipse { eclipses.has(eclipse) == @has(eclipse) }
   }

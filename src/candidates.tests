@@ -35,6 +35,14 @@ test "candidates are listed in order of time, if they're within the limit" {
   expect found.list(each(0..5)) is none
 }
 
+test "a long list keeps each primary ahead of its secondary" {
+  found = Candidates { primary: between(-50, 49), secondary: between(-50, 49) }
+  var expected = List<Eclipse>()
+  for cycle in -50..50 { expected.extend([primary(cycle), secondary(cycle)]) }
+  expect found.list(200) == expected
+  expect found.list(199) is none
+}
+
 test "candidates of one kind are listed" {
   expect Candidates { primary: :empty, secondary: between(7, 8) }.list(2)
     == [secondary(7), secondary(8)]

@@ -22,6 +22,15 @@ pub spec fn Cycles.has(self, cycle: Int) -> Bool {
   }
 }
 
+// How many cycles are in the set, or none if there's no end to them.
+pub spec fn Cycles.count(self) -> Int? {
+  match self {
+    :empty => 0
+    :between(first, last) => max(last.value() - first.value() + 1, 0)
+    :up_to(_) | :onward(_) | :outside(_, _) | :all => none
+  }
+}
+
 pub fn Cycles.complement(self) -> Cycles {
   claim every cycle: Integer { result.has(cycle.value()) != @has(cycle.value()) }
 
@@ -68,8 +77,16 @@ pub fn Cycles.sample(self) -> Sample<Integer> {
   }
 }
 
+pub spec fn is_rising(cycles: [Integer]) -> Bool {
+  every j in 0..cycles.size {
+    every i in 0..j { cycles[i].value() < cycles[j].value() }
+  }
+}
+
 // Returns the members in rising order, or none if there are more than `limit`.
 pub fn Cycles.list(self, limit: Size) -> List<Integer>? {
+  claim (result is not none) == (@count() is some(count) and count <= limit)
+  claim if result is some(members) { @count() == members.size and is_rising(members) }
   claim if result is some(members) {
     every cycle: Integer { members.has(cycle) == @has(cycle.value()) }
   }
@@ -79,6 +96,8 @@ pub fn Cycles.list(self, limit: Size) -> List<Integer>? {
   var members = List<Integer>(), next = first
   while next.compare(last) <= 0 {
     invariant next.value() >= first.value(), next.value() <= last.value() + 1 or next == first
+    invariant members.size == next.value() - first.value(), members.size <= limit
+    invariant every at, member in members { member.value() == first.value() + at }
     invariant every cycle: Integer {
       members.has(cycle) == (first.value() <= cycle.value() < next.value())
     }

@@ -90,6 +90,17 @@ pub spec fn Ephemeris.is_nearest(self, minimum: Minimum, eclipse: Eclipse) -> Bo
   }
 }
 
+pub spec fn Eclipse.is_before(self, other: Eclipse) -> Bool {
+  @cycle.value() < other.cycle.value()
+    or (@cycle.value() == other.cycle.value() and @kind is :primary and other.kind is :secondary)
+}
+
+// `is_before` is the order of the predicted times, whatever the ephemeris.
+pub proof fn before_means_earlier(ephemeris: Ephemeris, a: Eclipse, b: Eclipse) {
+  claim a.is_before(b)
+    == (ephemeris.predicted(a.cycle.value(), a.kind) < ephemeris.predicted(b.cycle.value(), b.kind))
+}
+
 // A prediction is less certain the further it is from the reference, on whichever side, unless the
 // period is said to be exact.
 pub proof fn uncertainty_grows_with_distance(ephemeris: Ephemeris, near: Eclipse, far: Eclipse) {
