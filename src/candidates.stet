@@ -4,7 +4,7 @@ import big { Integer }
 import ./cycles { Cycles, Sample }
 import ./ephemeris { Eclipse, Ephemeris, Kind, Minimum, Positive, one, squared }
 import ./number { Number, scale }
-import ./quadratic { Quadratic }
+import ./quadratic { Quadratic, difference_of_squares, endless_difference_of_squares }
 
 // The cycles whose primary eclipse fits, and those whose secondary does.
 pub data Candidates { primary: Cycles, secondary: Cycles }
@@ -31,7 +31,16 @@ pub spec fn fits(
       * squared(multiple.units.value())
 }
 
+// multiple × the period's uncertainty >= the period, so that with each cycle the allowance grows at
+// least as much as the residual does.
+pub spec fn loses_count(ephemeris: Ephemeris, multiple: Positive) -> Bool {
+  multiple.units.value() * ephemeris.period_uncertainty.units.value()
+    >= ephemeris.period.units.value() * one()
+}
+
 pub fn Candidates.find(ephemeris: Ephemeris, minimum: Minimum, multiple: Positive) -> Candidates {
+  claim (result.primary.count() is none) == loses_count(ephemeris, multiple)
+  claim (result.secondary.count() is none) == loses_count(ephemeris, multiple)
   claim every eclipse: Eclipse {
     result.has(eclipse) == fits(ephemeris, minimum, multiple, eclipse)
   }
@@ -48,8 +57,36 @@ fn fitting_cycles(
   multiple: Positive,
   kind: Kind,
 ) -> Cycles {
+  claim (result.count() is none) == loses_count(ephemeris, multiple)
   claim every cycle: Integer {
     result.has(cycle.value()) == fits(ephemeris, minimum, multiple, Eclipse { cycle, kind })
+  }
+
+  excess = excess_by_cycle(ephemeris, minimum, multiple, kind)
+  proof endless_if_count_is_lost(ephemeris, minimum, multiple, kind, excess)
+  excess.solve()
+}
+
+// The left side of `fits`, less the right.
+spec fn excess_in(
+  ephemeris: Ephemeris,
+  minimum: Minimum,
+  multiple: Positive,
+  kind: Kind,
+  cycle: Int,
+) -> Int {
+  squared(ephemeris.residual(minimum, cycle, kind)) * squared(one())
+    - ephemeris.combined_variance(minimum, cycle, kind) * squared(multiple.units.value())
+}
+
+fn excess_by_cycle(
+  ephemeris: Ephemeris,
+  minimum: Minimum,
+  multiple: Positive,
+  kind: Kind,
+) -> Quadratic {
+  claim every n: Integer {
+    result.at(n.value()) == excess_in(ephemeris, minimum, multiple, kind, n.value())
   }
 
   series = ephemeris.series(minimum, kind)
@@ -59,7 +96,7 @@ fn fitting_cycles(
   allowed = variance.times(multiple.units.mul(multiple.units))
   excess = residual_squared.times(scale().mul(scale())).minus(allowed)
   prove every cycle: Integer {
-    (excess.at(cycle.value()) <= 0) == fits(ephemeris, minimum, multiple, Eclipse { cycle, kind })
+    excess.at(cycle.value()) == excess_in(ephemeris, minimum, multiple, kind, cycle.value())
   } by {
     spec n = cycle.value()
     prove residual_squared.at(n) == squared(series.residual(n))
@@ -73,10 +110,11 @@ fn fitting_cycles(
     prove excess.at(n) == residual_squared.at(n) * squared(one()) - allowed.at(n)
   }
 
-  excess.solve()
+  excess
 }
 
 pub fn Candidates.sample(self) -> Sample<Eclipse> {
+  claim if @count() is none { result is :several(_, _) }
   claim match result {
     :nothing => every eclipse: Eclipse { not @has(eclipse) }
     :only(member) => @has(member) and every eclipse: Eclipse {
@@ -179,6 +217,41 @@ pub proof fn more_doubt_keeps_every_candidate(
     wider_variance,
     squared(wider_multiple.units.value()),
   )
+}
+
+proof fn endless_if_count_is_lost(
+  ephemeris: Ephemeris,
+  minimum: Minimum,
+  multiple: Positive,
+  kind: Kind,
+  excess: Quadratic,
+) {
+  require every n: Integer {
+    excess.at(n.value()) == excess_in(ephemeris, minimum, multiple, kind, n.value())
+  }
+
+  claim excess.has_endless_solutions() == loses_count(ephemeris, multiple)
+
+  spec k = multiple.units.value()
+  spec offset = ephemeris.residual(minimum, 0, kind) * one()
+  spec step = ephemeris.period.units.value() * squared(one())
+  spec drift = k * ephemeris.period_uncertainty.units.value() * ephemeris.distance(0, kind)
+  spec growth = k * ephemeris.period_uncertainty.units.value() * one()
+  spec slack = squared(k * minimum.uncertainty.units.value() * one())
+    + squared(k * ephemeris.reference_uncertainty.units.value() * one())
+  prove every n: Integer {
+    excess.at(n.value()) == difference_of_squares(offset, step, drift, growth, n.value()) - slack
+  } by {
+    prove ephemeris.residual(minimum, n.value(), kind) * one() == offset - step * n.value()
+    prove k * ephemeris.period_uncertainty.units.value() * ephemeris.distance(n.value(), kind)
+      == drift + growth * n.value()
+    prove ephemeris.combined_variance(minimum, n.value(), kind) * squared(k)
+      == squared(drift + growth * n.value()) + slack
+    prove squared(ephemeris.residual(minimum, n.value(), kind)) * squared(one())
+      == squared(offset - step * n.value())
+  }
+
+  endless_difference_of_squares(excess, offset, step, drift, growth, slack)
 }
 
 proof fn square_grows(low: Number, high: Number, factor: Int) {

@@ -48,6 +48,7 @@ pub fn Cycles.complement(self) -> Cycles {
 pub type Sample<T> = nothing | only(T) | several(T, T)
 
 pub fn Cycles.sample(self) -> Sample<Integer> {
+  claim if @count() is none { result is :several(_, _) }
   claim match result {
     :nothing => every cycle: Integer { not @has(cycle.value()) }
     :only(member) => @has(member.value()) and every cycle: Integer {

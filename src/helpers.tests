@@ -39,3 +39,5 @@ pub fn contains(set: Cycles, cycle: Int) -> Bool {
     :all => true
   }
 }
+
+pub fn has_open_end(set: Cycles) -> Bool { set is :up_to(_) | :onward(_) | :outside(_, _) | :all }

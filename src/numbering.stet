@@ -1,5 +1,5 @@
 // The library's entry point, which gives each observed minimum a verdict.
-import ./candidates { Candidates, fits }
+import ./candidates { Candidates, fits, loses_count }
 import ./ephemeris { Eclipse, Ephemeris, Minimum, Positive, Timing }
 
 pub type Verdict =
@@ -34,6 +34,12 @@ pub fn classify(ephemeris: Ephemeris, minimum: Minimum, multiple: Positive) -> V
     ephemeris.is_timing(minimum, nearest)
       and ephemeris.is_nearest(minimum, nearest.eclipse)
       and every eclipse: Eclipse { not fits(ephemeris, minimum, multiple, eclipse) }
+  }
+
+  // A period this uncertain never numbers a minimum, and nothing else makes the candidates endless.
+  claim loses_count(ephemeris, multiple) == (result is :ambiguous(found) and found.count() is none)
+  claim if loses_count(ephemeris, multiple) and result is :ambiguous(found) {
+    found.primary.count() is none and found.secondary.count() is none
   }
 
   found = Candidates.find(ephemeris, minimum, multiple)

@@ -1,4 +1,4 @@
-import ./helpers { contains, exact, primary, secondary, seen, star }
+import ./helpers { contains, exact, has_open_end, primary, secondary, seen, star }
 
 fn numbered_as(verdict: Verdict) -> Eclipse? {
   if verdict is :numbered(timing) { timing.eclipse } else { none }
@@ -47,6 +47,24 @@ test "an exact hit is still ambiguous far from the reference, on either side" {
 test "the only eclipse that fits needn't be the nearest" {
   drifting = star(period_uncertainty: "0.5")
   expect numbered_as(classify(drifting, seen("2450000.3"), exact("2.8"))) == secondary(0)
+}
+
+test "every minimum is ambiguous once the allowance grows by a period in each cycle" (time: Int) {
+  verdict = classify(star(period_uncertainty: "0.5"), seen("{time}e-3"), exact(each("4", "4.1")))
+  expect verdict is :ambiguous(found)
+    and has_open_end(found.primary)
+    and has_open_end(found.secondary)
+}
+
+test "if it grows the least bit more slowly, the candidates come to an end" {
+  drifting = star(period_uncertainty: "0.5")
+  multiple = exact("3.{"9".repeat(30)}")
+  expect classify(drifting, seen("2450200"), multiple) is :ambiguous(found)
+    and not has_open_end(found.primary)
+    and not has_open_end(found.secondary)
+  expect numbered_as(classify(drifting, seen("2450000"), multiple)) == primary(0)
+  expect classify(drifting, seen("2450000"), exact("4"))
+    == :ambiguous(Candidates { primary: :all, secondary: :all })
 }
 
 test "a cycle number may be larger than an Int" {

@@ -36,8 +36,14 @@ pub fn Quadratic.times(self, factor: Integer) -> Quadratic {
   Quadratic { a: @a.mul(factor), b: @b.mul(factor), c: @c.mul(factor) }
 }
 
+// Whether it opens downward, is a sloping line, or is a constant that's zero or less.
+pub spec fn Quadratic.has_endless_solutions(self) -> Bool {
+  @a.value() < 0 or (@a.value() == 0 and (@b.value() != 0 or @c.value() <= 0))
+}
+
 // Returns every n at which the quadratic is zero or less.
 pub fn Quadratic.solve(self) -> Cycles {
+  claim (result.count() is none) == @has_endless_solutions()
   claim every n: Integer { result.has(n.value()) == (@at(n.value()) <= 0) }
 
   if @a.is_zero() { return solve_linear(@b, @c) }
@@ -107,6 +113,55 @@ pub fn floor_sqrt(square: Integer) -> Integer {
   excess = square.sub(root.mul(root))
   if excess.negative or excess.compare(root.mul_int(2)) > 0 { panic("the square root is wrong") }
   root
+}
+
+internal spec fn difference_of_squares(
+  offset: Int,
+  step: Int,
+  drift: Int,
+  growth: Int,
+  n: Int,
+) -> Int {
+  (offset - step * n) * (offset - step * n) - (drift + growth * n) * (drift + growth * n)
+}
+
+// The second square covers the first for endlessly many n just if it grows at least as fast.
+internal proof fn endless_difference_of_squares(
+  q: Quadratic,
+  offset: Int,
+  step: Int,
+  drift: Int,
+  growth: Int,
+  slack: Int,
+) {
+  require step > 0, growth >= 0, slack >= 0
+  require every n: Integer {
+    q.at(n.value()) == difference_of_squares(offset, step, drift, growth, n.value()) - slack
+  }
+
+  claim q.has_endless_solutions() == (growth >= step)
+
+  // Three values fix the coefficients.
+  prove q.at(Integer.from_int(-1).value())
+    == difference_of_squares(offset, step, drift, growth, -1) - slack
+  prove q.at(Integer.from_int(0).value())
+    == difference_of_squares(offset, step, drift, growth, 0) - slack
+  prove q.at(Integer.from_int(1).value())
+    == difference_of_squares(offset, step, drift, growth, 1) - slack
+  prove q.a.value() == step * step - growth * growth
+  prove q.b.value() == -2 * (step * offset + growth * drift)
+  prove q.c.value() == offset * offset - drift * drift - slack
+
+  squares_keep_order(step, growth)
+  squares_keep_order(growth, step)
+
+  // If both the n² and the n terms cancel, so do the two squares, and every n is a solution.
+  prove if growth == step and q.b.value() == 0 { offset == -drift }
+}
+
+proof fn squares_keep_order(a: Int, b: Int) {
+  require a >= 0, b >= 0
+  claim (a * a < b * b) == (a < b)
 }
 
 proof fn complete_the_square(q: Quadratic, n: Int) {
