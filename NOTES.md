@@ -20,7 +20,8 @@
 7. No minimum is dropped or misread. Input that can't be read exactly is refused, with its line.
 
 ## Other rules
-- A number may have 30 digits on each side of the point, and an exponent. A longer one is refused.
+- A number may have 30 digits on each side of the point, and an exponent that fits in 32 bits. A
+  longer one is refused.
 - The period and the multiple must be above 0, and the secondary's phase between 0 and 1, exclusive.
 - An uncertainty may be 0, which means exact. It can't be negative or left blank.
 - The only eclipse that fits needn't be the nearest in time, since one further from the reference is

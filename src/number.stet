@@ -1,6 +1,7 @@
 // Exact decimal numbers. A float can't hold a Julian date such as 2450000.1, so with floats,
 // whether an eclipse just fits would depend on rounding.
-import big { Integer }
+import big { Integer, Nat, power }
+import ./numeral { Numeral, are_digits, is_shifted, numeral_of, plain_numeral_of }
 
 // How many digits `read` accepts on each side of the point. That's enough for all 17 digits of a
 // float as small as 1e-13, and it keeps a number such as 1e999999999 from filling the memory.
@@ -42,34 +43,124 @@ pub fn Number.is_below(self, other: Number) -> Bool {
   @units.compare(other.units) < 0
 }
 
-fn power_of_ten(exponent: Size) -> Integer { Integer.from_int(10).pow(exponent) }
+fn power_of_ten(exponent: Size) -> Integer {
+  claim result.value() == power(10, exponent)
+
+  Integer.from_int(10).pow(exponent)
+}
+
+// ## Reading
+
+// Whether a count of units leaves at most 30 digits before the point.
+pub spec fn is_within_limit(units: Int) -> Bool { units.abs() < power(10, 60) }
+
+// The digits of a number such as -1.25, without its point.
+data Mantissa { is_negative: Bool, digits: Text, places: Size }
 
 // Splits an optional + or - from the start of `text`, and says whether it was a minus.
 fn split_sign(text: Str) -> (Bool, Str) {
+  claim result.0 == (text.size > 0 and text[0] == '-')
+  claim result.1.bytes
+    == if text.size > 0 and text[0] is '-' | '+' { text.bytes[1..] } else { text.bytes }
+
   if text.strip_prefix("-") is some(rest) { (true, rest) } else { (false, text.trim_prefix("+")) }
+}
+
+fn read_mantissa(text: Str) -> Mantissa? {
+  claim (result is none) == (plain_numeral_of(text) is none)
+  claim if result is some(found) {
+    magnitude = value_of_digits(found.digits, 10)
+    are_digits(found.digits)
+      and plain_numeral_of(text) == Numeral {
+        coefficient: if found.is_negative { -magnitude } else { magnitude },
+        exponent: 0,
+        places: found.places,
+      }
+  }
+
+  (is_negative, unsigned) = split_sign(text)
+  (whole, after_point) = unsigned.cut('.')
+  fraction = after_point else ""
+  digits = "{whole}{fraction}"
+  spec point = unsigned.bytes.find('.') else unsigned.size
+  prove digits.bytes == unsigned.bytes[..point] + unsigned.bytes[min(point + 1, unsigned.size)..]
+  if digits.is_empty() or not digits.bytes.all(byte => byte.is_digit()) { return none }
+  Mantissa { is_negative, digits, places: fraction.size }
+}
+
+// Returns `digits` × 10^`shift`, or none if that isn't whole or is over the limit.
+fn shift_digits(digits: Str, shift: Int) -> Integer? {
+  proved require are_digits(digits), shift.abs() <= 1 << 60
+  spec value = value_of_digits(digits, 10)
+  claim if result is some(units) {
+    is_shifted(value, shift, units.value()) and is_within_limit(units.value())
+  }
+
+  claim every units: Nat {
+    if is_shifted(value, shift, units.value()) and is_within_limit(units.value()) {
+      result is not none
+    }
+  }
+
+  first = digits.bytes.find_where(byte => byte != '0') else {
+    proof numeral.zeros_are_zero(digits)
+    return Integer.from_int(0)
+  }
+
+  last = digits.bytes.find_last_where(byte => byte != '0') else panic("a digit isn't zero")
+  significant = digits[first..last + 1]
+  zeros = shift + (digits.size - last - 1)
+  spec core = value_of_digits(significant, 10)
+  proof numeral.outer_zeros(digits, first, last + 1)
+  proof numeral.size_of_digits(significant)
+  prove core > 0 and core % 10 != 0
+  prove every units: Nat {
+    if is_shifted(value, shift, units.value()) {
+      zeros >= 0 and units.value() == core * power(10, zeros)
+    }
+  } by {
+    numeral.zeros_join_the_shift(core, digits.size - last - 1, shift, units.value())
+    numeral.last_digit_stays(core, zeros, units.value())
+  }
+
+  if zeros < 0 { return none }
+  proof numeral.shifted_size(core, significant.size, zeros, 60)
+  if significant.size + zeros > 2 * max_digits { return none }
+
+  proof numeral.zeros_join_the_shift(core, digits.size - last - 1, shift, core * power(10, zeros))
+  parsed = Nat.parse_decimal(significant) else panic("these are a few digits")
+  parsed.to_integer().mul(power_of_ten(zeros))
+}
+
+// Splits an optional exponent, such as E-7, from the end of `text`.
+fn split_exponent(text: Str) -> (Str, Int)? {
+  marker = text.bytes.find_where(byte => byte == 'e' or byte == 'E') else return (text, 0)
+  (text[..marker], try text[marker + 1..].to_int())
 }
 
 // Reads a number such as 2450000.25, -.5 or 3E-7. It never rounds, and returns none instead.
 fn parse(text: Str) -> Number? {
-  lower = text.lower_ascii()
-  (signed, exponent_text) = lower.cut('e')
-  exponent = if exponent_text is some(written) { try i32.of(try written.to_int()) } else { 0 }
-  (is_negative, unsigned) = split_sign(signed)
-  (whole, after_point) = unsigned.cut('.')
-  fraction = after_point else ""
-  digits = "{whole}{fraction}"
-  if digits.is_empty() or not digits.bytes.all(byte => byte.is_digit()) { return none }
+  claim if result is some(number) {
+    numeral_of(text) is some(written)
+      and written.is_worth(number.units.value())
+      and is_within_limit(number.units.value())
+  }
 
-  first = digits.bytes.find_where(byte => byte != '0') else return Number.of(0)
-  last = digits.bytes.find_last_where(byte => byte != '0') else panic("a digit isn't zero")
-  point = whole.size + Int(exponent)
-  places = last + 1 - point
-  if point - first > max_digits or places > max_digits { return none }
+  // Any number within the limit is accepted however it's written, if the exponent fits in an i32.
+  claim if numeral_of(text) is some(written) and -(1 << 31) <= written.exponent < 1 << 31 {
+    every units: Integer {
+      if written.is_worth(units.value()) and is_within_limit(units.value()) { result is not none }
+    }
+  }
 
-  significant = Integer.parse_decimal(digits[first..last + 1]) else panic("these are a few digits")
-  units = significant.mul(power_of_ten(max_digits - places))
-  Number { units: if is_negative { units.neg() } else { units } }
+  (plain, exponent) = try split_exponent(text)
+  mantissa = try read_mantissa(plain)
+  shift = Int(try i32.of(exponent)) - mantissa.places + max_digits
+  units = try shift_digits(mantissa.digits, shift)
+  Number { units: if mantissa.is_negative { units.neg() } else { units } }
 }
+
+// ## Printing
 
 // Rounds to the nearest number with this many places, and to the even one in a tie.
 pub fn Number.to_fixed(self, places: Places) -> Text {
@@ -88,5 +179,9 @@ pub Number is Shown {
 pub Number is FromText {
   misfit = "must be a number, with at most 30 digits on each side of the point"
 
-  fn read(text: Str) -> Number? { parse(text) }
+  fn read(text: Str) -> Number? {
+    claim result == parse(text)
+
+    parse(text)
+  }
 }
