@@ -57,6 +57,14 @@ pub spec fn is_within_limit(units: Int) -> Bool { units.abs() < power(10, 60) }
 // The digits of a number such as -1.25, without its point.
 data Mantissa { is_negative: Bool, digits: Text, places: Size }
 
+spec fn Mantissa.coefficient(self) -> Int {
+  if @is_negative { -value_of_digits(@digits, 10) } else { value_of_digits(@digits, 10) }
+}
+
+spec fn Mantissa.numeral(self) -> Numeral {
+  Numeral { coefficient: @coefficient(), exponent: 0, places: @places }
+}
+
 // Splits an optional + or - from the start of `text`, and says whether it was a minus.
 fn split_sign(text: Str) -> (Bool, Str) {
   claim result.0 == (text.size > 0 and text[0] == '-')
@@ -69,13 +77,7 @@ fn split_sign(text: Str) -> (Bool, Str) {
 fn read_mantissa(text: Str) -> Mantissa? {
   claim (result is none) == (plain_numeral_of(text) is none)
   claim if result is some(found) {
-    magnitude = value_of_digits(found.digits, 10)
-    are_digits(found.digits)
-      and plain_numeral_of(text) == Numeral {
-        coefficient: if found.is_negative { -magnitude } else { magnitude },
-        exponent: 0,
-        places: found.places,
-      }
+    are_digits(found.digits) and plain_numeral_of(text) == found.numeral()
   }
 
   (is_negative, unsigned) = split_sign(text)
@@ -162,18 +164,67 @@ fn parse(text: Str) -> Number? {
 
 // ## Printing
 
+// Whether `count` × `step` is the multiple of `step` that's nearest to `exact`, and even in a tie.
+pub spec fn is_nearest_even(count: Int, step: Int, exact: Int) -> Bool {
+  twice_error = 2 * (count * step - exact).abs()
+  twice_error < step or (twice_error == step and count % 2 == 0)
+}
+
 // Rounds to the nearest number with this many places, and to the even one in a tie.
 pub fn Number.to_fixed(self, places: Places) -> Text {
+  claim plain_numeral_of(result) is some(printed)
+    and printed.places == places
+    and is_nearest_even(printed.coefficient, power(10, 30 - places), @units.value())
+
   rounded = @units.div_rounded(power_of_ten(max_digits - places), :half_even)
     else panic("a power of ten isn't zero")
-  sign = if rounded.negative { "-" } else { "" }
-  digits = rounded.magnitude.decimal().pad_start(places + 1, '0')
-  point = digits.size - places
-  if places == 0 { "{sign}{digits}" } else { "{sign}{digits[..point]}.{digits[point..]}" }
+  Mantissa.of(rounded, places).text()
+}
+
+// Returns `coefficient` × 10^-`places`, with at least one digit before the point.
+fn Mantissa.of(coefficient: Integer, places: Places) -> Mantissa {
+  claim result.coefficient() == coefficient.value() and result.places == places
+  claim are_digits(result.digits) and places < result.digits.size
+
+  unpadded = coefficient.magnitude.decimal()
+  digits = unpadded.pad_start(places + 1, '0')
+  proof decimal_back(coefficient.magnitude.value())
+  proof numeral.outer_zeros(digits, digits.size - unpadded.size, digits.size)
+  prove digits.bytes[digits.size - unpadded.size..digits.size] == unpadded.bytes
+  Mantissa { is_negative: coefficient.negative, digits, places }
+}
+
+fn Mantissa.without_trailing_zeros(self) -> Mantissa {
+  proved require are_digits(@digits), @places < @digits.size
+  claim are_digits(result.digits) and result.places < result.digits.size
+  claim result.places <= @places
+    and @coefficient() == result.coefficient() * power(10, @places - result.places)
+
+  point = @digits.size - @places
+  end = max(point, @digits.trim_end_chars("0").size)
+  proof numeral.outer_zeros(@digits, 0, end)
+  Mantissa { is_negative: @is_negative, digits: @digits[..end], places: end - point }
+}
+
+fn Mantissa.text(self) -> Text {
+  proved require are_digits(@digits), @places < @digits.size
+  claim plain_numeral_of(result) == @numeral()
+
+  point = @digits.size - @places
+  unsigned: Text = if @places == 0 { @digits } else { "{@digits[..point]}.{@digits[point..]}" }
+  proof numeral.point_is_found(@digits, point, unsigned)
+  if not @is_negative { return unsigned }
+  signed = "-{unsigned}"
+  prove signed.bytes[1..] == unsigned.bytes
+  signed
 }
 
 pub Number is Shown {
-  fn text(self) -> Text { @to_fixed(max_digits).without_trailing_zeros() }
+  fn text(self) -> Text {
+    claim plain_numeral_of(result) is some(printed) and printed.is_worth(@units.value())
+
+    Mantissa.of(@units, max_digits).without_trailing_zeros().text()
+  }
 }
 
 pub Number is FromText {
@@ -184,4 +235,13 @@ pub Number is FromText {
 
     parse(text)
   }
+}
+
+// A time that's copied from the output is read as the same time.
+pub proof fn printed_number_reads_back(number: Number) {
+  require is_within_limit(number.units.value())
+  claim Number.read(number.text()) == number
+
+  numeral.plain_has_no_exponent(number.text())
+  if Number.read(number.text()) is some(again) { again.units.equals_by_value(number.units) }
 }

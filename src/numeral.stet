@@ -132,3 +132,36 @@ proof fn powers_rise(low: Int, high: Int) {
 
   exponents_add(10, low, high - low)
 }
+
+internal proof fn point_is_found(digits: [u8], point: Int, text: [u8]) {
+  require are_digits(digits), 0 < point <= digits.size
+  require text
+    == if point == digits.size { digits } else { digits[..point] + ['.'] + digits[point..] }
+  claim text[0] == digits[0]
+  claim unsigned_numeral_of(text) == Numeral {
+    coefficient: value_of_digits(digits, 10),
+    exponent: 0,
+    places: digits.size - point,
+  }
+
+  prove (text.find('.') else text.size) == point
+  prove text[..point] + text[min(point + 1, text.size)..] == digits
+}
+
+internal proof fn plain_has_no_exponent(text: [u8]) {
+  require plain_numeral_of(text) is not none
+  claim numeral_of(text) == plain_numeral_of(text)
+
+  unsigned_has_no_letter(if text[0] is '+' | '-' { text[1..] } else { text })
+  prove every byte in text { byte <= '9' }
+}
+
+proof fn unsigned_has_no_letter(text: [u8]) {
+  require unsigned_numeral_of(text) is not none
+  claim every byte in text { byte <= '9' }
+
+  spec point = text.find('.') else text.size
+  spec digits = text[..point] + text[min(point + 1, text.size)..]
+  prove every at in 0..point { text[at] == digits[at] }
+  prove every at in point + 1..text.size { text[at] == digits[at - 1] }
+}
