@@ -142,6 +142,8 @@ pub spec fn is_in_time_order(eclipses: [Eclipse]) -> Bool {
 
 // Returns the candidates in order of time, or none if there are more than `limit`.
 pub fn Candidates.list(self, limit: Size) -> List<Eclipse>? {
+  claim terminates
+  claim never panics
   claim (result is not none) == (@count() is some(count) and count <= limit)
   claim if result is some(eclipses) { @count() == eclipses.size and is_in_time_order(eclipses) }
   claim if result is some(eclipses) {

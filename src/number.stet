@@ -142,6 +142,8 @@ fn split_exponent(text: Str) -> (Str, Int)? {
 
 // Reads a number such as 2450000.25, -.5 or 3E-7. It never rounds, and returns none instead.
 fn parse(text: Str) -> Number? {
+  claim terminates
+  claim never panics except ["deep recursion"]
   claim if result is some(number) {
     numeral_of(text) is some(written)
       and written.is_worth(number.units.value())
@@ -172,6 +174,8 @@ pub spec fn is_nearest_even(count: Int, step: Int, exact: Int) -> Bool {
 
 // Rounds to the nearest number with this many places, and to the even one in a tie.
 pub fn Number.to_fixed(self, places: Places) -> Text {
+  claim terminates
+  claim never panics except ["deep recursion"]
   claim plain_numeral_of(result) is some(printed)
     and printed.places == places
     and is_nearest_even(printed.coefficient, power(10, 30 - places), @units.value())
@@ -221,6 +225,8 @@ fn Mantissa.text(self) -> Text {
 
 pub Number is Shown {
   fn text(self) -> Text {
+    claim terminates
+    claim never panics except ["deep recursion"]
     claim plain_numeral_of(result) is some(printed) and printed.is_worth(@units.value())
 
     Mantissa.of(@units, max_digits).without_trailing_zeros().text()

@@ -10,6 +10,11 @@ pub type Verdict =
 // An eclipse fits if its residual is at most `multiple` times the combined uncertainty. Every
 // minimum gets a verdict, which depends on no other minimum.
 pub fn classify(ephemeris: Ephemeris, minimum: Minimum, multiple: Positive) -> Verdict {
+  // It returns, for numbers of any size. `floor_sqrt` panics if big's square root is wrong, and the
+  // only recursion is in big's arithmetic.
+  claim terminates
+  claim never panics except [quadratic.floor_sqrt, "deep recursion"]
+
   claim if result is :numbered(timing) {
     ephemeris.is_timing(minimum, timing)
       and fits(ephemeris, minimum, multiple, timing.eclipse)
