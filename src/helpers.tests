@@ -28,8 +28,9 @@ pub fn primary(cycle: Int) -> Eclipse { Eclipse.primary(Integer.from_int(cycle))
 
 pub fn secondary(cycle: Int) -> Eclipse { Eclipse.secondary(Integer.from_int(cycle)) }
 
-pub fn contains(set: Cycles, cycle: Int) -> Bool {
-  n = Integer.from_int(cycle)
+pub fn contains(set: Cycles, cycle: Int) -> Bool { contains_big(set, Integer.from_int(cycle)) }
+
+pub fn contains_big(set: Cycles, n: Integer) -> Bool {
   match set {
     :empty => false
     :between(first, last) => first.compare(n) <= 0 and n.compare(last) <= 0

@@ -1,4 +1,8 @@
-import ./helpers { contains, exact, has_open_end, primary, secondary, seen, star }
+import big { Integer }
+import ./cycles { Cycles }
+import ./ephemeris { Kind }
+import ./extremes { ExtremeCase }
+import ./helpers { contains, contains_big, exact, has_open_end, primary, secondary, seen, star }
 
 fn numbered_as(verdict: Verdict) -> Eclipse? {
   if verdict is :numbered(timing) { timing.eclipse } else { none }
@@ -145,4 +149,70 @@ test "agrees at each time, as the verdicts change" {
       multiple: 3,
     }.check()
   }
+}
+
+// This model tries one eclipse by README.md's formula, in numbers of any size.
+fn is_fit(drawn: ExtremeCase, cycle: Integer, kind: Kind) -> Bool {
+  (ephemeris, minimum) = (drawn.ephemeris(), drawn.minimum())
+  unit = Integer.from_int(10).pow(30)
+  var distance = cycle.mul(unit)
+  if kind is :secondary { distance = distance.add(ephemeris.secondary_phase.units) }
+  predicted = ephemeris.reference.units.mul(unit).add(distance.mul(ephemeris.period.units))
+  residual = minimum.time.units.mul(unit).sub(predicted)
+  variance = minimum.uncertainty.units.mul(unit)
+    .pow(2)
+    .add(ephemeris.reference_uncertainty.units.mul(unit).pow(2))
+    .add(ephemeris.period_uncertainty.units.mul(distance).pow(2))
+  residual.mul(unit).pow(2).compare(drawn.multiple.number().units.pow(2).mul(variance)) <= 0
+}
+
+// There are too many cycles to try them all, so this tries those around `nearest` and the set's
+// ends.
+fn check_edges(drawn: ExtremeCase, set: Cycles, kind: Kind, nearest: Integer) {
+  edges: List<Integer> = match set {
+    :empty | :all => [nearest]
+    :up_to(end) | :onward(end) => [nearest, end]
+    :between(low, high) | :outside(low, high) => [nearest, low, high]
+  }
+
+  for edge in edges {
+    for step in -1..=1 {
+      cycle = edge.add_int(step)
+      expect contains_big(set, cycle) == is_fit(drawn, cycle, kind)
+    }
+  }
+}
+
+fn check_extreme(drawn: ExtremeCase) -> Verdict {
+  verdict = classify(drawn.ephemeris(), drawn.minimum(), drawn.multiple.number())
+  nearest = drawn.ephemeris().nearest(drawn.minimum()).cycle
+  for kind in Kind.all {
+    fitting: Cycles = match verdict {
+      :numbered(timing) if timing.eclipse.kind == kind =>
+        :between(timing.eclipse.cycle, timing.eclipse.cycle)
+      :numbered(_) | :no_fit(_) => :empty
+      :ambiguous(found) => if kind is :primary { found.primary } else { found.secondary }
+    }
+
+    check_edges(drawn, fitting, kind, nearest)
+  }
+
+  verdict
+}
+
+test "inputs near the limit of 30 digits get the right verdict" (drawn: ExtremeCase) {
+  _ = check_extreme(drawn)
+}
+
+test "so does each mix of the least and the greatest inputs" {
+  var verdicts = List<Verdict>()
+  for bits in 0..extremes.corner_count {
+    corner = extremes.corner(bits)
+    verdicts.push(check_extreme(corner))
+    verdicts.push(check_extreme(ExtremeCase { ..corner, period_error: none }))
+  }
+
+  expect verdicts.any(verdict => verdict is :numbered(_))
+  expect verdicts.any(verdict => verdict is :ambiguous(_))
+  expect verdicts.any(verdict => verdict is :no_fit(_))
 }
