@@ -220,6 +220,12 @@ fn standard_deviation(variance: Integer) -> Number {
 // that are equally close, the primary is chosen.
 pub fn Ephemeris.nearest(self, minimum: Minimum) -> Eclipse {
   claim @is_nearest(minimum, result)
+  claim if result.kind is :secondary {
+    every n: Integer {
+      @residual(minimum, result.cycle.value(), :secondary).abs()
+        < @residual(minimum, n.value(), :primary).abs()
+    }
+  }
 
   primaries = @series(minimum, :primary)
   secondaries = @series(minimum, :secondary)
