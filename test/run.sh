@@ -1,5 +1,5 @@
 #!/bin/sh
-# Runs the built program, $PROGRAM, on README.md's example and on a large file.
+# Runs the built program, $PROGRAM, on README.md's example, a full disk and a large file.
 set -eu
 
 eclipses() {
@@ -24,6 +24,14 @@ line,time,status,cycle,type,residual,uncertainty,note
 END
 eclipses minima.csv > out
 diff expected out
+
+# Results that couldn't be written mustn't pass for a finished report.
+if [ -c /dev/full ]; then
+  status=0
+  eclipses minima.csv > /dev/full 2> complaint || status=$?
+  [ "$status" = 3 ]
+  grep -q 'the output is incomplete' complaint
+fi
 
 # Far more minima than any one star has, each 0.001 late for one of cycles -1000 to 999.
 awk 'BEGIN {
