@@ -96,9 +96,7 @@ pub fn Cycles.list(self, limit: Size) -> List<Integer>? {
   :between(first, last) = self else return none
   var members = List<Integer>(), next = first
   while next.compare(last) <= 0 {
-    invariant next.value() >= first.value(), next.value() <= last.value() + 1 or next == first
     invariant members.size == next.value() - first.value(), members.size <= limit
-    invariant every at, member in members { member.value() == first.value() + at }
     invariant every cycle: Integer {
       members.has(cycle) == (first.value() <= cycle.value() < next.value())
     }

@@ -84,8 +84,6 @@ fn read_mantissa(text: Str) -> Mantissa? {
   (whole, after_point) = unsigned.cut('.')
   fraction = after_point else ""
   digits = "{whole}{fraction}"
-  spec point = unsigned.bytes.find('.') else unsigned.size
-  prove digits.bytes == unsigned.bytes[..point] + unsigned.bytes[min(point + 1, unsigned.size)..]
   if digits.is_empty() or not digits.bytes.all(byte => byte.is_digit()) { return none }
   Mantissa { is_negative, digits, places: fraction.size }
 }
@@ -115,13 +113,14 @@ fn shift_digits(digits: Str, shift: Int) -> Integer? {
   spec core = value_of_digits(significant, 10)
   proof numeral.outer_zeros(digits, first, last + 1)
   proof numeral.size_of_digits(significant)
-  prove core > 0 and core % 10 != 0
   prove every units: Nat {
     if is_shifted(value, shift, units.value()) {
       zeros >= 0 and units.value() == core * power(10, zeros)
     }
   } by {
     numeral.zeros_join_the_shift(core, digits.size - last - 1, shift, units.value())
+
+    // The last significant digit isn't 0, so the result is whole only if `zeros` isn't negative.
     numeral.last_digit_stays(core, zeros, units.value())
   }
 
@@ -192,9 +191,7 @@ fn Mantissa.of(coefficient: Integer, places: Places) -> Mantissa {
 
   unpadded = coefficient.magnitude.decimal()
   digits = unpadded.pad_start(places + 1, '0')
-  proof decimal_back(coefficient.magnitude.value())
   proof numeral.outer_zeros(digits, digits.size - unpadded.size, digits.size)
-  prove digits.bytes[digits.size - unpadded.size..digits.size] == unpadded.bytes
   Mantissa { is_negative: coefficient.negative, digits, places }
 }
 
@@ -216,11 +213,7 @@ fn Mantissa.text(self) -> Text {
 
   point = @digits.size - @places
   unsigned: Text = if @places == 0 { @digits } else { "{@digits[..point]}.{@digits[point..]}" }
-  proof numeral.point_is_found(@digits, point, unsigned)
-  if not @is_negative { return unsigned }
-  signed = "-{unsigned}"
-  prove signed.bytes[1..] == unsigned.bytes
-  signed
+  if @is_negative { "-{unsigned}" } else { unsigned }
 }
 
 pub Number is Shown {

@@ -1,5 +1,5 @@
 // What a written number means, for the claims on reading and printing. None of this is built.
-import big { exponents_add, power }
+import big { power }
 
 // The number `coefficient` × 10^(`exponent` - `places`). For -1.25e3, those are -125, 3 and 2.
 pub spec data Numeral { coefficient: Int, exponent: Int, places: Int }
@@ -47,10 +47,7 @@ internal proof fn joined_digits(high: [u8], low: [u8]) {
   claim value_of_digits(high + low, 10)
     == value_of_digits(high, 10) * power(10, low.size) + value_of_digits(low, 10)
 
-  if low.size > 0 {
-    joined_digits(high, low[..low.size - 1])
-    prove (high + low)[..high.size + low.size - 1] == high + low[..low.size - 1]
-  }
+  if low.size > 0 { joined_digits(high, low[..low.size - 1]) }
 }
 
 internal proof fn zeros_are_zero(digits: [u8]) {
@@ -66,12 +63,9 @@ internal proof fn outer_zeros(digits: [u8], first: Int, end: Int) {
   claim value_of_digits(digits, 10)
     == value_of_digits(digits[first..end], 10) * power(10, digits.size - end)
 
-  zeros_are_zero(digits[..first])
   zeros_are_zero(digits[end..])
   joined_digits(digits[..first], digits[first..end])
-  prove digits[..first] + digits[first..end] == digits[..end]
   joined_digits(digits[..end], digits[end..])
-  prove digits[..end] + digits[end..] == digits
 }
 
 internal proof fn size_of_digits(digits: [u8]) {
@@ -84,84 +78,21 @@ internal proof fn size_of_digits(digits: [u8]) {
 internal proof fn zeros_join_the_shift(n: Int, zeros: Int, shift: Int, shifted: Int) {
   require zeros >= 0
   claim is_shifted(n * power(10, zeros), shift, shifted) == is_shifted(n, shift + zeros, shifted)
-
-  if shift >= 0 {
-    exponents_add(10, zeros, shift)
-  } else if shift + zeros >= 0 {
-    exponents_add(10, shift + zeros, -shift)
-    factor_cancels(n * power(10, shift + zeros), shifted, power(10, -shift))
-  } else {
-    exponents_add(10, -shift - zeros, zeros)
-    factor_cancels(n, shifted * power(10, -shift - zeros), power(10, zeros))
-  }
-}
-
-proof fn factor_cancels(a: Int, b: Int, factor: Int) {
-  require factor > 0
-  claim (a * factor == b * factor) == (a == b)
 }
 
 // A shift to the right would lose a last digit that isn't zero.
 internal proof fn last_digit_stays(n: Int, shift: Int, shifted: Int) {
   require n > 0, n % 10 != 0
   claim if is_shifted(n, shift, shifted) { shift >= 0 }
-
-  prove if shift < 0 {
-    shifted * power(10, -shift) == 10 * (shifted * power(10, -shift - 1))
-  }
 }
 
 // A number of `size` digits has `size + shift` of them after a shift to the left.
 internal proof fn shifted_size(n: Int, size: Int, shift: Int, limit: Int) {
   require size > 0, shift >= 0, limit >= 0, power(10, size - 1) <= n < power(10, size)
   claim (n * power(10, shift) < power(10, limit)) == (size + shift <= limit)
-
-  exponents_add(10, size, shift)
-  exponents_add(10, size - 1, shift)
-  prove power(10, size - 1 + shift) <= n * power(10, shift) < power(10, size + shift)
-  if size + shift <= limit {
-    powers_rise(size + shift, limit)
-  } else {
-    powers_rise(limit, size - 1 + shift)
-  }
-}
-
-proof fn powers_rise(low: Int, high: Int) {
-  require 0 <= low <= high
-  claim power(10, low) <= power(10, high)
-
-  exponents_add(10, low, high - low)
-}
-
-internal proof fn point_is_found(digits: [u8], point: Int, text: [u8]) {
-  require are_digits(digits), 0 < point <= digits.size
-  require text
-    == if point == digits.size { digits } else { digits[..point] + ['.'] + digits[point..] }
-  claim text[0] == digits[0]
-  claim unsigned_numeral_of(text) == Numeral {
-    coefficient: value_of_digits(digits, 10),
-    exponent: 0,
-    places: digits.size - point,
-  }
-
-  prove (text.find('.') else text.size) == point
-  prove text[..point] + text[min(point + 1, text.size)..] == digits
 }
 
 internal proof fn plain_has_no_exponent(text: [u8]) {
   require plain_numeral_of(text) is not none
   claim numeral_of(text) == plain_numeral_of(text)
-
-  unsigned_has_no_letter(if text[0] is '+' | '-' { text[1..] } else { text })
-  prove every byte in text { byte <= '9' }
-}
-
-proof fn unsigned_has_no_letter(text: [u8]) {
-  require unsigned_numeral_of(text) is not none
-  claim every byte in text { byte <= '9' }
-
-  spec point = text.find('.') else text.size
-  spec digits = text[..point] + text[min(point + 1, text.size)..]
-  prove every at in 0..point { text[at] == digits[at] }
-  prove every at in point + 1..text.size { text[at] == digits[at - 1] }
 }

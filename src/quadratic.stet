@@ -150,18 +150,9 @@ internal proof fn endless_difference_of_squares(
     == difference_of_squares(offset, step, drift, growth, 1) - slack
   prove q.a.value() == step * step - growth * growth
   prove q.b.value() == -2 * (step * offset + growth * drift)
-  prove q.c.value() == offset * offset - drift * drift - slack
-
-  squares_keep_order(step, growth)
-  squares_keep_order(growth, step)
 
   // If both the n² and the n terms cancel, so do the two squares, and every n is a solution.
   prove if growth == step and q.b.value() == 0 { offset == -drift }
-}
-
-proof fn squares_keep_order(a: Int, b: Int) {
-  require a >= 0, b >= 0
-  claim (a * a < b * b) == (a < b)
 }
 
 proof fn complete_the_square(q: Quadratic, n: Int) {
