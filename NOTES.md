@@ -8,6 +8,9 @@
 - **Should a row be left out by putting # before it?** That can't be told from a row whose id is
   `#1`, and rule 7 comes first. So below the header, a # line with a comma is read as a row, and gets
   a verdict or refuses the file. To leave a row out, move it above the header as a comment.
+- **Is it enough to round from 30 places?** Residuals and uncertainties are worked out to 30 places,
+  and printing rounds those. So a value within 1e-30 of a tie can print as the tie does, and with
+  `--places 30` an uncertainty is rounded down. That's taken to be too small to matter.
 
 ## What must always hold
 1. A minimum gets a number only if that eclipse fits it and no other cycle or type does.

@@ -81,20 +81,38 @@ of them. A value that's out of range, such as a negative uncertainty, panics whe
 record, so check outside input with `Uncertainty.of`, `Positive.of` and `Phase.of`, which return none.
 
 ## What's proved
-For every ephemeris, minimum and multiple, when the library gives an answer:
+**Verdicts,** for every ephemeris, minimum and multiple:
+- `classify` returns, unless memory or the stack runs out, or the check on the square root fails.
 - A minimum is numbered only if that eclipse fits and no other does.
-- It's ambiguous only if at least two eclipses fit. Its candidates are exactly those that fit, and so
-  is any list of them.
+- It's ambiguous only if at least two eclipses fit, and its candidates are exactly those that fit.
 - It's no-fit only if nothing fits, and no eclipse is closer in time than the one given as nearest.
-- Residuals and uncertainties follow the formulas above, to 30 places.
+  `Ephemeris.nearest` gives a tie to the primary.
+- If the multiple times the period's uncertainty reaches the period, every minimum is ambiguous, with
+  endlessly many candidates of each type. Below that, the candidates always come to an end.
+- `candidates.list(limit)` has each candidate exactly once, in order of predicted time. It returns
+  none just when there are more than the limit.
+- Residuals and uncertainties follow the formulas above, to 30 places. There a residual is rounded to
+  the nearest, and an uncertainty down.
 - A prediction's uncertainty grows with its distance from the reference, equally in both directions,
   unless the period's uncertainty is 0.
 - Raising an uncertainty or the multiple never rules an eclipse out, and a minimum at exactly a
   predicted time always fits that eclipse.
 
-**Checked on every call:** those proofs rely on an integer square root, whose answer is checked each
-time. A wrong one would stop the program.
+**Numbers,** by the definition of a written number in src/numeral.stet:
+- `Number.read` gives exactly the value that's written, or none. It accepts just the numbers that need
+  at most 30 digits on each side of the point, as long as any exponent fits in 32 bits.
+- `to_fixed` prints the nearest number with that many places, and the even one in a tie.
+- A number that's printed in full is exact, and reads back the same if it's within the 30 digits.
+- Reading and printing return, unless memory or the stack runs out.
 
-**Only tested:** that the library always answers, without a panic; reading and printing numbers; the
-order of the listed candidates, the limit on them and the wording of ranges; and all of the command,
-including its CSV. The tests also compare the verdicts with two searches that try each eclipse in turn.
+**Checked on every call:** the verdicts and uncertainties rely on an integer square root, whose answer
+is checked each time. A wrong one would stop the program.
+
+**Only tested:**
+- That the square root passes its check and the stack suffices, on inputs out to both ends of the 30
+  digits.
+- How numbers are spelled (no trailing zeros in a time, no sign on zero), and the wording of ranges.
+- The command: its options, its output and its CSV, including that no minimum is dropped. Of that,
+  it's only proved that the rule for comments never matches a line with a comma below the header.
+
+The tests also compare the verdicts with two searches that try each eclipse in turn.
