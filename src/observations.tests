@@ -58,6 +58,21 @@ test "ditto marks can't fold two minima into one row" {
   expect refusal("time,by,uncertainty\n1,Kim,0\n2,\",0\n\n 3 ,\",0\n") == folded
 }
 
+test "nor can they when a time is quoted, unreadable or after a cell with a comma" {
+  input = each(
+    "time,uncertainty,by\n\"2\",\"0\",\"\n3,0,\"\n",
+    "time,uncertainty,by\n2,0,\"\n3:,,\"\n",
+    "by,time,uncertainty,site\n\"Lee, A.\",2,0,\"\nKim,3,0,\"\n",
+    "by,time,uncertainty,site,note\n\"Lee, A.\",2,0,\"\nKim,3,0,\",faint\n",
+  )
+  expect refusal(input) == "2: a quoted cell joins lines that each look like a minimum"
+}
+
+test "a stray quote can't fold a minimum into the header" {
+  expect refusal("time,uncertainty,\"lens\n1,0,6\"\n2,0,\n")
+    == "1: a quoted cell joins lines that each look like a minimum"
+}
+
 test "a row of empty cells is skipped at any width, and above the header too" {
   expect parse(",\n{header}, ,,\n\"\",\"\"\n5,0") == [Observation { line: 5, minimum: seen("5") }]
 }
