@@ -130,7 +130,42 @@ test "each minimum keeps its line, whatever is around it" (written: List<(Filler
   expect parse(input) == expected
 }
 
-fn in_order(cells: List<Text>, order: [Int]) -> Text { order.map(at => cells[at]).join(",") + "\n" }
+fn in_order(cells: [Text], order: [Int]) -> Text { order.map(at => cells[at]).join(",") + "\n" }
+
+type Spelling = bare | quoted | doubtful
+
+fn Spelling.write(self, number: Int) -> Text {
+  match self {
+    :bare => "{number}"
+    :quoted => "\"{number}\""
+    :doubtful => "{number}:"  // A colon marks a doubtful value in printed tables.
+  }
+}
+
+data Typed { label: Label, time: Spelling, uncertainty: Spelling }
+
+// Every other column is one that's ignored.
+const wide_header: List<Text> = ["id", "time", "by", "uncertainty", "note"]
+
+test "wherever two quotes stray, a file that's accepted has every minimum" (typed: [Typed; 3]) {
+  var cells = copy wide_header
+  for time, row in typed {
+    cells.extend([row.label.cell, row.time.write(time), "Kim", row.uncertainty.write(0), ""])
+  }
+
+  order = each([0, 1, 2, 3, 4], [1, 3, 0, 2, 4], [4, 2, 0, 3, 1])
+  (opening, closing) = each(("\"", "\""), ("\"faint", "6\""))
+  ignored = List.filled_by(cells.size, at => at).filter(at => at % 5 % 2 == 0)
+  for first in ignored {
+    for second in ignored {
+      var marked = copy cells
+      marked[first] = opening
+      marked[second] = closing
+      found = parse(marked.chunks(5).map(row => in_order(row, order)).join("")) catch _ { continue }
+      expect found.map(observation => observation.minimum) == [seen("0"), seen("1"), seen("2")]
+    }
+  }
+}
 
 test "damaged input is read or refused, without a panic" (position: u8, new_byte: u8?) {
   var input = copy "# a\ntime,uncertainty,by\n1.5,1e-3,\"A, B\"\r\n-2,0,\n".bytes
