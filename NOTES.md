@@ -34,7 +34,9 @@
 - If nothing fits and a primary and a secondary are equally near, the primary is given as the nearest.
 - Each minimum is judged alone. Two may get the same number, and results keep the input's order.
 - One bad row refuses the whole file, and no results are printed.
-- A quoted cell may span lines. But if two of its row's lines have a number in the time's column, as
-  when `"` is used as a ditto mark, the row is refused.
+- A quoted cell may span lines. But if it has a comma and a digit, and two of its row's lines look
+  like minima, as when `"` is used as a ditto mark, the row is refused. So is a header with such a
+  line after its first. A line looks like a minimum if it has commas, and some part of it between
+  them begins with a number.
 - Column names ignore case, spaces around a cell are dropped, and rows of empty cells are skipped.
 - Printed residuals and uncertainties are rounded half to even. Verdicts use the unrounded values.

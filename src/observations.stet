@@ -8,6 +8,8 @@ pub data Observation { line: Int, minimum: Minimum }
 pub data BadInput { line: Int, problem: Text }
 
 const byte_order_mark = "\u{feff}"
+const before_digits = ascii_set(" \t\"+-.")
+const joined = "a quoted cell joins lines that each look like a minimum"
 
 // The header has to name the columns `time` and `uncertainty`, and any others are ignored. So are
 // blank lines, rows of empty cells and comments.
@@ -22,6 +24,7 @@ pub fn parse(input: [u8]) -> List<Observation> {
     step = rows.add_line(if is_skipped { "".bytes } else { line })
     if step is :invalid(reason) { fail malformed(rows, reason) }
     if not has_header and not rows.names.is_empty() {
+      if joins_header_to_minimum(rows) { fail bad_row(rows, joined) }
       for name in ["time", "uncertainty"] { _ = column(rows, name) }
       has_header = true
     }
@@ -72,24 +75,27 @@ fn column(rows: csv.LineReader, name: Str) -> Int {
     else panic("there's one")
 }
 
-// Two ditto marks (") on different lines are valid CSV for one long cell, which would swallow a
-// minimum.
+// Two stray quotes on different lines, such as ditto marks ("), are valid CSV for one long cell,
+// which would swallow a minimum.
 fn joins_minima(rows: csv.LineReader) -> Bool {
-  if not rows.row.any(cell => cell.has('\n')) { return false }
-  time_column = column(rows, "time")
-  rows.raw_lines().split('\n').list().count(line => has_number_in(line, time_column)) > 1
+  rows.row.any(cell => cell.has('\n') and cell.has(',') and cell.bytes.any(byte => byte.is_digit()))
+    and rows.raw_lines().split('\n').list().count(line => looks_like_minimum(line)) > 1
 }
 
-// Quotes are taken for plain characters here.
-fn has_number_in(line: [u8], position: Int) -> Bool {
-  line.split(',').get(position) is some(cell) and Number.read(cell.trim().utf8_lossy()) is not none
+// A header may have any width, so a minimum that's joined to it can pass for more names too.
+fn joins_header_to_minimum(rows: csv.LineReader) -> Bool {
+  rows.raw_lines().cut('\n').1 is some(rest)
+    and rest.split('\n').any(line => looks_like_minimum(line))
+}
+
+// The quotes are in doubt, so every comma is taken to end a cell. A number needn't be readable.
+fn looks_like_minimum(line: [u8]) -> Bool {
+  line.has(',')
+    and line.split(',').any(cell => cell.trim_chars(before_digits).first() is some('0'..='9'))
 }
 
 fn read_row(rows: csv.LineReader) -> Observation {
-  if joins_minima(rows) {
-    fail bad_row(rows, "a quoted cell joins lines that each look like a minimum")
-  }
-
+  if joins_minima(rows) { fail bad_row(rows, joined) }
   time = read_number(rows, "time")
   uncertainty = Uncertainty.of(read_number(rows, "uncertainty"))
     else fail bad_row(rows, "the uncertainty can't be negative")

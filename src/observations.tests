@@ -69,8 +69,27 @@ test "nor can they when a time is quoted, unreadable or after a cell with a comm
 }
 
 test "a stray quote can't fold a minimum into the header" {
-  expect refusal("time,uncertainty,\"lens\n1,0,6\"\n2,0,\n")
-    == "1: a quoted cell joins lines that each look like a minimum"
+  input = each(
+    "time,uncertainty,\"lens\n1,0,6\"\n2,0,\n",
+    "id,time,uncertainty,\"\n1,1:,0:,Kim\n\",2:,0:,Kim\n",
+    "id,time,uncertainty,\"\n\",2,0,Kim\n",
+  )
+  expect refusal(input) == "1: a quoted cell joins lines that each look like a minimum"
+}
+
+test "a heading may span lines" {
+  expect parse("time,\"exposure\n(1 frame, s)\",uncertainty\n5,30,0\n")
+    == [Observation { line: 3, minimum: seen("5") }]
+}
+
+test "a note on two lines isn't taken for two minima" {
+  expect parse(
+    each(
+      "id,time,note,uncertainty\n1,5,\"plate\n#2\",0\n",
+      "time,uncertainty,note\n5,0,\"seen by\nKim, Lee, Park\"\n",
+      "time,uncertainty,note\n5,0,\"Jan 5, 2020\nplate 2, left\"\n",
+    )
+  ) == [Observation { line: 2, minimum: seen("5") }]
 }
 
 test "a row of empty cells is skipped at any width, and above the header too" {
@@ -144,7 +163,6 @@ fn Spelling.write(self, number: Int) -> Text {
 
 data Typed { label: Label, time: Spelling, uncertainty: Spelling }
 
-// Every other column is one that's ignored.
 const wide_header: List<Text> = ["id", "time", "by", "uncertainty", "note"]
 
 test "wherever two quotes stray, a file that's accepted has every minimum" (typed: [Typed; 3]) {
@@ -155,14 +173,15 @@ test "wherever two quotes stray, a file that's accepted has every minimum" (type
 
   order = each([0, 1, 2, 3, 4], [1, 3, 0, 2, 4], [4, 2, 0, 3, 1])
   (opening, closing) = each(("\"", "\""), ("\"faint", "6\""))
-  ignored = List.filled_by(cells.size, at => at).filter(at => at % 5 % 2 == 0)
+  ignored = List.filled_by(cells.size, at => at).filter(at => at % 5 is 0 | 2 | 4)
   for first in ignored {
     for second in ignored {
       var marked = copy cells
       marked[first] = opening
       marked[second] = closing
-      found = parse(marked.chunks(5).map(row => in_order(row, order)).join("")) catch _ { continue }
-      expect found.map(observation => observation.minimum) == [seen("0"), seen("1"), seen("2")]
+      input = marked.chunks(5).map(row => in_order(row, order)).join("")
+      expect refusal(input) != "accepted"
+        or parse(input).map(observation => observation.minimum) == [seen("0"), seen("1"), seen("2")]
     }
   }
 }
