@@ -96,6 +96,21 @@ test "a row of empty cells is skipped at any width, and above the header too" {
   expect parse(",\n{header}, ,,\n\"\",\"\"\n5,0") == [Observation { line: 5, minimum: seen("5") }]
 }
 
+test "so is one whose empty cells are quoted" {
+  expect parse("\"\",\"\"\n{header}\"\"\n\"\",\"\",\"\"\n5,0")
+    == [Observation { line: 5, minimum: seen("5") }]
+}
+
+test "columns that are ignored may share a name" {
+  expect parse("ref,time,ref,uncertainty\nA,5,B,0\n")
+    == [Observation { line: 2, minimum: seen("5") }]
+}
+
+test "spaces around a quoted cell are dropped" {
+  expect parse("time, uncertainty, by\n \"5\" , 0, \"Lee, A.\"\n")
+    == [Observation { line: 2, minimum: seen("5") }]
+}
+
 test "a header alone has no minima" { expect parse(header).is_empty() }
 
 test "a missing header is refused, so the first minimum isn't taken for one" {
