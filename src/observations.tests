@@ -166,6 +166,44 @@ test "each minimum keeps its line, whatever is around it" (written: List<(Filler
 
 fn in_order(cells: [Text], order: [Int]) -> Text { order.map(at => cells[at]).join(",") + "\n" }
 
+// How a person or a program writes CSV, none of which changes what a file says.
+data Style { quotes_all: Bool, pads_cells: Bool, ends_with_cr: Bool }
+
+fn Style.row(self, cells: [Text]) -> Text {
+  written = cells.map(cell => {
+    quoted: Text = if @quotes_all and not cell.starts_with("\"") { "\"{cell}\"" } else { cell }
+    if @pads_cells { " {quoted}\t" } else { quoted }
+  })
+
+  written.join(",") + if @ends_with_cr { "\r\n" } else { "\n" }
+}
+
+type Width = Int where 0 <= it <= 7
+
+// A row with three columns that are ignored, below a row of `empty_cells`.
+data Entry { empty_cells: Width, style: Style, others: [Label; 3] }
+
+fn Entry.write(self, edit input: Text, time: Str, uncertainty: Str) -> Int {
+  input.add(@style.row(List.filled(@empty_cells, "")))
+  line = input.count("\n") + 1
+  input.add(@style.row([time, @others[0].cell, @others[1].cell, uncertainty, @others[2].cell]))
+  line
+}
+
+test "style, empty rows and other columns don't change what's read" (
+  heading: Entry,
+  written: List<(Entry, i8, u8)>,
+) {
+  var input = "", expected = List<Observation>()
+  _ = heading.write(edit input, "time", "uncertainty")
+  for (entry, time, error) in written {
+    line = entry.write(edit input, "{time}", "{error}")
+    expected.push(Observation { line, minimum: seen("{time}", "{error}") })
+  }
+
+  expect parse(input) == expected
+}
+
 type Spelling = bare | quoted | doubtful
 
 fn Spelling.write(self, number: Int) -> Text {
