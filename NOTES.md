@@ -39,4 +39,5 @@
   line after its first. A line looks like a minimum if it has commas, and some part of it between
   them begins with a number.
 - Column names ignore case, spaces around a cell are dropped, and rows of empty cells are skipped.
+  Columns that are ignored may share a name.
 - Printed residuals and uncertainties are rounded half to even. Verdicts use the unrounded values.

@@ -11,10 +11,16 @@ const byte_order_mark = "\u{feff}"
 const before_digits = ascii_set(" \t\"+-.")
 const joined = "a quoted cell joins lines that each look like a minimum"
 
+// Only the two columns that are read need names of their own, which `column` checks.
+const dialect = csv.Options {
+  leniency: csv.Leniency { trim_around_quotes: true },
+  header_rules: csv.HeaderRules { duplicate_names: :first },
+}
+
 // The header has to name the columns `time` and `uncertainty`, and any others are ignored. So are
 // blank lines, rows of empty cells and comments.
 pub fn parse(input: [u8]) -> List<Observation> {
-  var rows = csv.named_line_reader(',')
+  var rows = csv.named_line_reader_with(dialect)
   var observations = List<Observation>(), has_header = false
   for untrimmed in (input.strip_prefix(byte_order_mark) else input).split('\n') {
     line = untrimmed.trim_end()
@@ -42,7 +48,11 @@ pub fn parse(input: [u8]) -> List<Observation> {
   observations
 }
 
-fn is_empty_row(line: [u8]) -> Bool { line.all(byte => byte == ',' or byte.is_space()) }
+fn is_empty_row(line: [u8]) -> Bool {
+  line.split(',').all(cell => unquoted(cell.trim()).trim().is_empty())
+}
+
+fn unquoted(cell: [u8]) -> [u8] { cell.strip_prefix("\"")?.strip_suffix("\"") else cell }
 
 fn is_comment(line: [u8], is_below_header: Bool) -> Bool {
   // A row may begin with # too, as in "#1" or "#N/A", but its cells have a comma between them.

@@ -117,7 +117,8 @@ test "a missing header is refused, so the first minimum isn't taken for one" {
   expect refusal("") == "1: expected the header time,uncertainty"
   expect refusal("# Algol\n5,0.1\n") == "2: the header needs one column named time"
   expect refusal("time,error\n") == "1: the header needs one column named uncertainty"
-  expect refusal("time,Time,uncertainty\n") == "1: the header needs one column named time"
+  expect refusal("time,{each("time", "Time")},uncertainty\n")
+    == "1: the header needs one column named time"
 }
 
 test "a bad row is refused with its line" {
@@ -225,7 +226,7 @@ test "wherever two quotes stray, a file that's accepted has every minimum" (type
   }
 
   order = each([0, 1, 2, 3, 4], [1, 3, 0, 2, 4], [4, 2, 0, 3, 1])
-  (opening, closing) = each(("\"", "\""), ("\"faint", "6\""))
+  (opening, closing) = each(("\"", "\""), (" \" ", " \" "), ("\"faint", "6\""))
   ignored = List.filled_by(cells.size, at => at).filter(at => at % 5 is 0 | 2 | 4)
   for first in ignored {
     for second in ignored {
