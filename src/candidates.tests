@@ -1,3 +1,4 @@
+import tasks
 import ./helpers { exact, primary, secondary, seen, star }
 
 fn between(first: Int, last: Int) -> Cycles {
@@ -51,6 +52,15 @@ test "candidates of one kind are listed" {
 test "a huge or endless set isn't listed" {
   cycles = each(between(0, Int.max_value()), Cycles.all, Cycles.onward(Integer.from_int(0)))
   expect Candidates { primary: cycles, secondary: :empty }.list(20) is none
+}
+
+fn list_in_a_megabyte(found: Candidates, limit: Size) -> List<Eclipse>? {
+  tasks.isolated(limits: tasks.Limits { memory: 1 << 20 }, () => found.list(limit))
+}
+
+test "a high limit doesn't fill the memory with candidates that won't be listed" {
+  found = Candidates.find(star(), seen("2450000", "1e20"), exact("3"))
+  expect list_in_a_megabyte(found, 1_000_000) is none
 }
 
 test "a set of any size can be described" {
