@@ -63,6 +63,17 @@ test "a high limit doesn't fill the memory with candidates that won't be listed"
   expect list_in_a_megabyte(found, 1_000_000) is none
 }
 
+test "candidates that are over the limit by any amount cost no memory" (
+  primaries: u32,
+  secondaries: u32,
+  excess: u32,
+) {
+  found = Candidates { primary: between(0, primaries), secondary: between(0, secondaries) }
+  count = Int(primaries) + Int(secondaries) + 2
+  expect list_in_a_megabyte(found, max(count - 1 - excess, 0)) is none
+  expect list_in_a_megabyte(Candidates { ..found, secondary: :all }, count) is none
+}
+
 test "a set of any size can be described" {
   (low, high) = (Integer.from_int(-3), Integer.from_int(4))
   expect Candidates { primary: between(5, 5), secondary: between(-3, 4) }.text()
