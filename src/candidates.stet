@@ -150,9 +150,11 @@ pub fn Candidates.list(self, limit: Size) -> List<Eclipse>? {
     every eclipse: Eclipse { eclipses.has(eclipse) == @has(eclipse) }
   }
 
-  primaries = try @primary.list(limit)
-  secondaries = try @secondary.list(limit)
-  if primaries.size + secondaries.size > limit { return none }
+  // They're counted first, so that a high limit costs nothing when it's exceeded.
+  size = (try @primary.size()).add(try @secondary.size())
+  if size.compare(Integer.from_int(limit)) > 0 { return none }
+  primaries = @primary.list(limit) else panic("both kinds together are within the limit")
+  secondaries = @secondary.list(limit) else panic("both kinds together are within the limit")
   var eclipses = primaries.map(cycle => Eclipse.primary(cycle))
     + secondaries.map(cycle => Eclipse.secondary(cycle))
 

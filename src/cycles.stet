@@ -84,6 +84,15 @@ pub spec fn is_rising(cycles: [Integer]) -> Bool {
   }
 }
 
+// Returns how many cycles are in the set, or none if there's no end to them.
+pub fn Cycles.size(self) -> Integer? {
+  claim result?.value() == @count()
+
+  if self is :empty { return Integer.from_int(0) }
+  :between(first, last) = self else return none
+  if first.compare(last) > 0 { Integer.from_int(0) } else { last.sub(first).add_int(1) }
+}
+
 // Returns the members in rising order, or none if there are more than `limit`.
 pub fn Cycles.list(self, limit: Size) -> List<Integer>? {
   claim (result is not none) == (@count() is some(count) and count <= limit)
@@ -92,16 +101,16 @@ pub fn Cycles.list(self, limit: Size) -> List<Integer>? {
     every cycle: Integer { members.has(cycle) == @has(cycle.value()) }
   }
 
-  if self is :empty { return [] }
-  :between(first, last) = self else return none
+  if (try @size()).compare(Integer.from_int(limit)) > 0 { return none }
+  :between(first, last) = self else return []
   var members = List<Integer>(), next = first
   while next.compare(last) <= 0 {
+    decreases limit - members.size
     invariant members.size == next.value() - first.value(), members.size <= limit
     invariant every cycle: Integer {
       members.has(cycle) == (first.value() <= cycle.value() < next.value())
     }
 
-    if members.size == limit { return none }
     prove every cycle: Integer { (cycle == next) == (cycle.value() == next.value()) } by {
       cycle.equals_by_value(next)
     }
