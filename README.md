@@ -49,13 +49,11 @@ prints:
   that it can't read, and 3 if output was lost.
 
 ## The library
-Call `classify`, from src/numbering.stet. This program, saved as src/example.stet, prints
-`primary 100, residual 0.003`:
+Add it to your project with `stet add DIR astro/eclipses`, where DIR is this folder, and call
+`classify`. This program prints `primary 100, residual 0.003`:
 
 ```stet
-import ./ephemeris { Ephemeris, Minimum }
-import ./number { Number }
-import ./numbering { classify }
+import astro/eclipses { Ephemeris, Minimum, Number, classify }
 
 fn exact(text: Str) -> Number { Number.read(text) else panic("that isn't a number") }
 

@@ -9,3 +9,37 @@ cd "$scratch"
 
 stet new . tool empty
 stet add "$library" astro/eclipses
+
+sed -n '/^```stet$/,/^```$/p' "$library/README.md" | grep -v '^```' > src/main.stet
+[ "$(stet run src/main.stet)" = 'primary 100, residual 0.003' ]
+
+# This makes the other calls that README.md names.
+cat > src/main.stet <<'END'
+import astro/eclipses { Ephemeris, Minimum, Number, Phase, Positive, Uncertainty, classify }
+
+fn exact(text: Str) -> Number { Number.read(text) else panic("that isn't a number") }
+
+fn main() {
+  star = Ephemeris {
+    reference: exact("2450000.5"),
+    reference_uncertainty: Uncertainty.of(exact("0.0004")) else panic("it's in range"),
+    period: Positive.of(exact("2.5")) else panic("it's in range"),
+    period_uncertainty: exact("4e-5"),
+    secondary_phase: Phase.of(exact("0.4")) else panic("it's in range"),
+  }
+  minimum = Minimum { time: exact("2425001.1"), uncertainty: exact("0.01") }
+  :ambiguous(candidates) = classify(star, minimum, Number.of(3)) else panic("two eclipses fit")
+  for eclipse in candidates.list(2) else panic("two eclipses fit") {
+    residual = star.timing(minimum, eclipse).residual.to_fixed(2)
+    Console.print("{eclipse.kind.name} {eclipse.cycle} {residual}")
+  }
+
+  Console.print("nearest {star.nearest(minimum).kind.name}")
+}
+END
+stet run src/main.stet > out
+diff - out <<'END'
+primary -10000 0.60
+secondary -10000 -0.40
+nearest secondary
+END
