@@ -17,7 +17,7 @@ each with its own uncertainty, and the comparison is exact, with no floats.
 Uncertainties are standard errors. Use one unit and one time scale throughout, such as BJD in days.
 
 ## The command
-`stet build` writes it to tmp/main. With this in minima.csv:
+Build it with `stet build src/eclipses/main.stet -o tmp/eclipses`. With this in minima.csv:
 
     time,uncertainty
     2450250.503,0.001
@@ -27,7 +27,7 @@ Uncertainties are standard errors. Use one unit and one time scale throughout, s
 
 this command:
 
-    tmp/main --reference 2450000.5 --reference-uncertainty 0.0004 \
+    tmp/eclipses --reference 2450000.5 --reference-uncertainty 0.0004 \
       --period 2.5 --period-uncertainty 0.00004 --secondary-phase 0.4 minima.csv
 
 prints:

@@ -2,6 +2,10 @@
 # Runs the built program, $PROGRAM, on README.md's example, a full disk and a large file.
 set -eu
 
+scratch=$(mktemp -d)
+trap 'rm -rf "$scratch"' EXIT
+cd "$scratch"
+
 eclipses() {
   "$PROGRAM" --reference 2450000.5 --reference-uncertainty 0.0004 \
     --period 2.5 --period-uncertainty 0.00004 --secondary-phase 0.4 "$@"

@@ -1,8 +1,6 @@
 // Writes verdicts as CSV. The numeric columns only ever describe an eclipse that fits.
 import csv
-import ./ephemeris { Ephemeris, Positive, Timing }
-import ./number { Places }
-import ./numbering { classify }
+import eclipses { Ephemeris, Places, Positive, Timing, classify }
 import ./observations { Observation }
 
 pub const header = "line,time,status,cycle,type,residual,uncertainty,note\n"

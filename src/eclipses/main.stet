@@ -1,9 +1,8 @@
 // The command `eclipses`, which reads a file of minima and prints the library's verdict on each.
 import cli
+import eclipses { Ephemeris, Number, Phase, Places, Positive, Uncertainty }
 import io
 import system
-import ./ephemeris { Ephemeris, Phase, Positive, Uncertainty }
-import ./number { Number, Places }
 import ./observations
 import ./report { Report }
 

@@ -1,8 +1,8 @@
 import big { Integer }
-import ./cycles { Cycles }
-import ./ephemeris { Kind }
-import ./extremes { ExtremeCase }
-import ./helpers { contains, contains_big, exact, has_open_end, primary, secondary, seen, star }
+import ./src/cycles { Cycles }
+import ./src/ephemeris { Kind }
+import ./src/extremes { ExtremeCase }
+import ./src/helpers { contains, contains_big, exact, has_open_end, primary, secondary, seen, star }
 
 fn numbered_as(verdict: Verdict) -> Eclipse? {
   if verdict is :numbered(timing) { timing.eclipse } else { none }

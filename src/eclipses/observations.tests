@@ -1,4 +1,4 @@
-import ./helpers { seen }
+import ../helpers { seen }
 
 const header = "time,uncertainty\n"
 

@@ -1,6 +1,26 @@
 // The library's entry point, which gives each observed minimum a verdict.
-import ./candidates { Candidates, fits, loses_count }
-import ./ephemeris { Eclipse, Ephemeris, Minimum, Positive, Timing }
+pub module
+
+import ./src/candidates { fits, loses_count }
+import ./src/cycles
+import ./src/ephemeris
+import ./src/number
+
+// The types that callers use. Each is described where it's defined.
+pub type Number = number.Number
+pub type Places = number.Places
+pub type Uncertainty = ephemeris.Uncertainty
+pub type Positive = ephemeris.Positive
+pub type Phase = ephemeris.Phase
+
+pub type Ephemeris = ephemeris.Ephemeris
+pub type Minimum = ephemeris.Minimum
+pub type Kind = ephemeris.Kind
+pub type Eclipse = ephemeris.Eclipse
+pub type Timing = ephemeris.Timing
+pub type Candidates = candidates.Candidates
+pub type Cycles = cycles.Cycles
+pub type Sample<T> = cycles.Sample<T>
 
 pub type Verdict =
   | numbered(Timing)         // Exactly one eclipse fits.

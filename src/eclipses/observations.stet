@@ -1,7 +1,6 @@
 // Reads a CSV file of observed minima.
 import csv
-import ./ephemeris { Minimum, Uncertainty }
-import ./number { Number }
+import eclipses { Minimum, Number, Uncertainty }
 
 pub data Observation { line: Int, minimum: Minimum }
 

@@ -1,5 +1,5 @@
-import ./extremes { ExtremeCase }
-import ./number { Number }
+import eclipses { Number }
+import ../extremes { ExtremeCase }
 
 type Limit = Int where 0 <= it <= 30
 
