@@ -84,7 +84,7 @@ record, so check outside input with `Uncertainty.of`, `Positive.of` and `Phase.o
 - A minimum is numbered only if that eclipse fits and no other does.
 - It's ambiguous only if at least two eclipses fit, and its candidates are exactly those that fit.
 - It's no-fit only if nothing fits, and no eclipse is closer in time than the one given as nearest.
-  `Ephemeris.nearest` gives a tie to the primary.
+  A tie goes to the primary.
 - If the multiple times the period's uncertainty reaches the period, every minimum is ambiguous, with
   endlessly many candidates of each type. Below that, the candidates always come to an end.
 - `candidates.list(limit)` has each candidate exactly once, in order of predicted time. It returns

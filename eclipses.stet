@@ -1,6 +1,7 @@
 // The library's entry point, which gives each observed minimum a verdict.
 pub module
 
+import big { Integer }
 import ./src/candidates { fits, loses_count }
 import ./src/cycles
 import ./src/ephemeris
@@ -59,6 +60,14 @@ pub fn classify(ephemeris: Ephemeris, minimum: Minimum, multiple: Positive) -> V
     ephemeris.is_timing(minimum, nearest)
       and ephemeris.is_nearest(minimum, nearest.eclipse)
       and every eclipse: Eclipse { not fits(ephemeris, minimum, multiple, eclipse) }
+  }
+
+  // A tie for the nearest goes to the primary.
+  claim if result is :no_fit(nearest) and nearest.eclipse.kind is :secondary {
+    every n: Integer {
+      ephemeris.residual(minimum, nearest.eclipse.cycle.value(), :secondary).abs()
+        < ephemeris.residual(minimum, n.value(), :primary).abs()
+    }
   }
 
   // A period this uncertain never numbers a minimum, and nothing else makes the candidates endless.
