@@ -4,13 +4,21 @@
 - **Are the errors of the reference time and the period independent?** SPEC.md gives no covariance,
   so they're taken to be. That's right for a reference near the middle of the data that it came from.
 - **Is the secondary's phase exact?** SPEC.md gives it no uncertainty, so it's taken to be exact, and
-  the same in every cycle.
+  the same in every cycle. A phase that's off by 0.002 makes a secondary that's timed to 0.0002 of a
+  period fit nothing. The alternative is one more input, for the phase's uncertainty.
 - **Should a row be left out by putting # before it?** That can't be told from a row whose id is
   `#1`, and rule 7 comes first. So below the header, a # line with a comma is read as a row, and gets
   a verdict or refuses the file. To leave a row out, move it above the header as a comment.
 - **Is it enough to round from 30 places?** Residuals and uncertainties are worked out to 30 places,
   and printing rounds those. So a value within 1e-30 of a tie can print as the tie does, and with
-  `--places 30` an uncertainty is rounded down. That's taken to be too small to matter.
+  `--places 30` an uncertainty is rounded down. For example, uncertainties of 0.0000005 and 1e-20
+  combine to print as 0.000000, not 0.000001. That's taken to be too small to matter.
+- **Does a cell ever need to span lines?** Two ditto marks (`"`) are valid CSV for one such cell, so
+  the rule below has to guess, and can refuse a real note. It can also miss a row in which nothing
+  begins with a number, such as `#N/A,#N/A`. Refusing every such cell would need no guess.
+- **Should more kinds of file be read?** A file is refused if its header begins with #, as in
+  `#,time,uncertainty`, which is a comment. So is one with a row that isn't UTF-8, or with a quote
+  in an unquoted cell, as in `6" lens`, even in a column that's ignored.
 
 ## What must always hold
 1. A minimum gets a number only if that eclipse fits it and no other cycle or type does.
@@ -33,11 +41,12 @@
   fit. Every minimum is then ambiguous, and its candidates are ranges with open ends.
 - If nothing fits and a primary and a secondary are equally near, the primary is given as the nearest.
 - Each minimum is judged alone. Two may get the same number, and results keep the input's order.
-- One bad row refuses the whole file, and no results are printed.
+- One bad row refuses the whole file, and no results are printed. A row may have up to 1 MiB.
 - A quoted cell may span lines. But if it has a comma and a digit, and two of its row's lines look
   like minima, as when `"` is used as a ditto mark, the row is refused. So is a header with such a
   line after its first. A line looks like a minimum if it has commas, and some part of it between
   them begins with a number.
 - Column names ignore case, spaces around a cell are dropped, and rows of empty cells are skipped.
   Columns that are ignored may share a name.
-- Printed residuals and uncertainties are rounded half to even. Verdicts use the unrounded values.
+- Printed residuals and uncertainties are rounded half to even, from their values at 30 places.
+  Verdicts use the unrounded values.

@@ -46,7 +46,7 @@ prints:
 - Each candidate gets a row. If there are more than `--max-listed` (20), one row gives them all as
   ranges, as in `candidates: primary in cycles 91 to 111; secondary in cycles 91 to 110`.
 - It exits with 0 whatever the verdicts are, 1 for a bad row or header, 2 for a bad option or a file
-  that it can't read, and 3 if output was lost.
+  that it can't read, 3 if output was lost, and 141 if its reader closed the pipe.
 
 ## The library
 Add it to your project with `stet add DIR astro/eclipses`, where DIR is this folder, and call
@@ -109,6 +109,7 @@ is checked each time. A wrong one would stop the program.
 **Only tested:**
 - That the square root passes its check and the stack suffices, on inputs out to both ends of the 30
   digits.
+- That `candidates.list` doesn't fill the memory with candidates that are over its limit.
 - How numbers are spelled (no trailing zeros in a time, no sign on zero), and the wording of ranges.
 - The command: its options, its output and its CSV, including that no minimum is dropped. Of that,
   it's only proved that the rule for comments never matches a line with a comma below the header.
