@@ -84,6 +84,54 @@ test "a row that begins with # gets a verdict or a refusal" with scenarios {
   })
 }
 
+const readme_star = "--reference 2450000.5 --reference-uncertainty 0.0004 --period 2.5 "
+  + "--period-uncertainty 0.00004 --secondary-phase 0.4"
+
+fn expect_open_cell(input: Str, line: Int) {
+  expect run_command(readme_star, input: input) == CommandResult {
+    exit_code: 1,
+    stderr: "eclipses: line {line}: a quoted cell must end on its own line\n",
+  }
+}
+
+test "two ditto marks can't swallow a row" with scenarios {
+  input = each(
+    "time,uncertainty,method\n2450003,0.001,\"\n#N/A,#N/A,\"\n",
+    "observer,time,uncertainty\n\",#N/A,#N/A\n\",2450005.5,0.001\n",
+    "time,uncertainty,method\n2450003,0.001,\"\r2450005.5,0.001,\"\n",
+  )
+  with_tool(() => expect_open_cell(input, 2))
+}
+
+test "a note or a heading that doesn't end on its line is refused where it opens" with scenarios {
+  (input, line) = each(
+    ("time,uncertainty,note\n2450003,0.001,ok\n2450005.5,0.001,\"clouds\nlater\"\nx,0.001,\n", 3),
+    ("# my list\ntime,uncertainty,\"observer\nname\"\n2450003,0.001,Lee\n", 2),
+    ("time,uncertainty,note\n2450003,0.001,ok\n2450005.5,0.001,\"clouds\n2450008,0.001,ok\n", 3),
+  )
+  with_tool(() => expect_open_cell(input, line))
+}
+
+test "a bad row above such a cell is the one that's reported" with scenarios {
+  input = "time,uncertainty,note\nx,0.001,\n2450003,0.001,\"clouds\nlater\"\n"
+  with_tool(() => {
+    expect run_command(readme_star, input: input)
+      == CommandResult { exit_code: 1, stderr: "eclipses: line 2: the time {Number.misfit}\n" }
+  })
+}
+
+test "CRLF endings, quotes in comments and cells that end on their line are read" with scenarios {
+  input = "# taken with the 8\" reflector\r\nobserver,time,uncertainty,note\r\n"
+    + "\"Lee, A\",2450003,0.001,\"6\"\" lens, 2 h\"\r\n# the \"old mirror\r\n"
+    + "Bo,2450004.001,0.001,\r\n"
+  with_tool(() => {
+    expect run_command(readme_star, input: input) == printed([
+      "3,2450003,numbered,1,primary,0.000000,0.001078,",
+      "5,2450004.001,numbered,1,secondary,0.001000,0.001078,",
+    ])
+  })
+}
+
 test "a missing file is reported" with scenarios {
   with_tool(() => {
     expect run_command("{star()} x")
