@@ -19,6 +19,9 @@ const dialect = csv.Options {
 // The header has to name the columns `time` and `uncertainty`, and any others are ignored. So are
 // blank lines, rows of empty cells and comments.
 pub fn parse(input: [u8]) -> List<Observation> {
+  // No line is read as the rest of the row above it.
+  claim before csv.LineReader.add_line(reader, _) { not reader.is_mid_row() }
+
   var rows = csv.named_line_reader_with(dialect)
   var observations = List<Observation>(), has_header = false
   for untrimmed in (input.strip_prefix(byte_order_mark) else input).split('\n') {

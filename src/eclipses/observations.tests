@@ -240,6 +240,80 @@ test "wherever two quotes stray, a file that's accepted has every minimum" (type
   }
 }
 
+table Jotting | cell: Str      | is_whole: Bool {
+  blank       | ""             | true
+  quoted      | "\"6\"\", A\"" | true
+  ditto       | "\""           | false
+  opening     | " \"faint"     | false
+  closing     | "6\""          | false
+}
+
+data Jotted { first: Jotting, has_numbers: Bool, last: Jotting }
+
+fn Jotted.write(self, time: Int) -> Text {
+  numbers: Text = if @has_numbers { "{time},0" } else { "#N/A,#N/A" }
+  "{@first.cell},{numbers},{@last.cell}"
+}
+
+fn Jotted.is_good(self) -> Bool { @first.is_whole and @has_numbers and @last.is_whole }
+
+fn any_jotted() -> Jotted {
+  Jotted { first: each(Jotting.all), has_numbers: each(true, false), last: each(Jotting.all) }
+}
+
+test "each row gets its own verdict and line, or the first bad one refuses the file" {
+  upper = any_jotted()
+  lower = any_jotted()
+  for ending in ["\n", "\r\n", "\r"] {
+    for filler in Filler.all {
+      above = "by,time,uncertainty,note\n{upper.write(5)}{ending}{filler.lines}"
+      input = "{above}{lower.write(6)}\n"
+      lower_line = above.count("\n") + 1
+      if ending == "\r" and filler is not :blank or not upper.is_good() {
+        expect refusal(input).starts_with("2: ")
+      } else if not lower.is_good() {
+        expect refusal(input).starts_with("{lower_line}: ")
+      } else {
+        expect parse(input) == [
+          Observation { line: 2, minimum: seen("5") },
+          Observation { line: lower_line, minimum: seen("6") },
+        ]
+      }
+    }
+  }
+}
+
+table Content | text: Str {
+  space       | " "
+  comma       | ","
+  quote       | "\"\""
+  number      | "5"
+  word        | "clouds"
+  hash        | "#"
+}
+
+test "a cell with a line break is refused where it opens, whatever it holds" (
+  style: Style,
+  before: List<Content>,
+  after: List<Content>,
+) {
+  opening = "\"" + before.map(content => copy content.text).join("")
+  rest = after.map(content => copy content.text).join("")
+  for line_break in ["\n", "\r\n", "\r"] {
+    for closing in ["\"", "", "\"x", "\",x"] {
+      for at in 0..12 {
+        // These are the header, a good row, an empty one and a bad one.
+        var cells: List<Text> = [
+          "time", "uncertainty", "by", "5", "0", "", "", "", "", "x", "0", "",
+        ]
+        cells[at] = "{opening}{line_break}{rest}{closing}"
+        input = cells.chunks(3).map(row => style.row(row)).join("")
+        expect refusal(input) == "{at / 3 + 1}: a quoted cell must end on its own line"
+      }
+    }
+  }
+}
+
 test "damaged input is read or refused, without a panic" (position: u8, new_byte: u8?) {
   var input = copy "# a\ntime,uncertainty,by\n1.5,1e-3,\"A, B\"\r\n-2,0,\n".bytes
   index = Int(position) % input.size
