@@ -13,9 +13,6 @@
   and printing rounds those. So a value within 1e-30 of a tie can print as the tie does, and with
   `--places 30` an uncertainty is rounded down. For example, uncertainties of 0.0000005 and 1e-20
   combine to print as 0.000000, not 0.000001. That's taken to be too small to matter.
-- **Does a cell ever need to span lines?** Two ditto marks (`"`) are valid CSV for one such cell, so
-  the rule below has to guess, and can refuse a real note. It can also miss a row in which nothing
-  begins with a number, such as `#N/A,#N/A`. Refusing every such cell would need no guess.
 - **Should more kinds of file be read?** A file is refused if its header begins with #, as in
   `#,time,uncertainty`, which is a comment. So is one with a row that isn't UTF-8, or with a quote
   in an unquoted cell, as in `6" lens`, even in a column that's ignored.
@@ -29,6 +26,9 @@
 5. A prediction's uncertainty grows with its distance from the reference, equally in both directions.
 6. Admitting to more uncertainty never rules an eclipse out.
 7. No minimum is dropped or misread. Input that can't be read exactly is refused, with its line.
+8. Every line that isn't the header, a comment or an empty row gets its own verdict under its own line
+   number, or else the file is refused.
+9. A cell never holds a line break, LF or CR, even in the header, an ignored column or an empty row.
 
 ## Other rules
 - A number may have 30 digits on each side of the point, and an exponent that fits in 32 bits. A
@@ -42,10 +42,10 @@
 - If nothing fits and a primary and a secondary are equally near, the primary is given as the nearest.
 - Each minimum is judged alone. Two may get the same number, and results keep the input's order.
 - One bad row refuses the whole file, and no results are printed. A row may have up to 1 MiB.
-- A quoted cell may span lines. But if it has a comma and a digit, and two of its row's lines look
-  like minima, as when `"` is used as a ditto mark, the row is refused. So is a header with such a
-  line after its first. A line looks like a minimum if it has commas, and some part of it between
-  them begins with a number.
+- Of several bad rows, the first is reported. If it has a quoted cell that doesn't end on its line,
+  the message says that, whatever else is wrong with the row.
+- Lines are numbered by their LFs. A CR outside quotes is dropped at a line's end or in an empty row,
+  and refuses the file anywhere else.
 - Column names ignore case, spaces around a cell are dropped, and rows of empty cells are skipped.
   Columns that are ignored may share a name.
 - Printed residuals and uncertainties are rounded half to even, from their values at 30 places.

@@ -40,6 +40,9 @@ prints:
     5,2425001,ambiguous,-10000,secondary,-0.500000,0.400109,candidate 2 of 2
 
 - With no file, it reads standard input. Other columns are ignored.
+- Every row is one line. A cell can't hold a line break, LF or CR, even in the header or an ignored
+  column, so a quoted cell must end on its own line. Otherwise the file is refused, with the line
+  where that cell opens. A quoted cell may hold commas and doubled quotes, and lines may end in CRLF.
 - A line that begins with # is a comment, unless it's below the header and has a comma. Then it's a
   row like any other, so the id `#1` is accepted and the time `#N/A` is refused.
 - `-k` or `--multiple` sets the multiple (3 by default), and `--places` the decimal places (6).
@@ -111,7 +114,9 @@ is checked each time. A wrong one would stop the program.
   digits.
 - That `candidates.list` doesn't fill the memory with candidates that are over its limit.
 - How numbers are spelled (no trailing zeros in a time, no sign on zero), and the wording of ranges.
-- The command: its options, its output and its CSV, including that no minimum is dropped. Of that,
-  it's only proved that the rule for comments never matches a line with a comma below the header.
+- The command: its options, its output and its CSV, including that every row gets its own verdict
+  and that a CR in a cell is refused. Of that, two things are proved: no line after an LF is read as
+  the rest of a quoted cell, and the rule for comments never matches a line with a comma below the
+  header.
 
 The tests also compare the verdicts with two searches that try each eclipse in turn.

@@ -1,5 +1,5 @@
 #!/bin/sh
-# Runs the built program, $PROGRAM, on README.md's example, a full disk and a large file.
+# Runs the built program, $PROGRAM, on README.md's example, a full disk and large files.
 set -eu
 
 scratch=$(mktemp -d)
@@ -44,3 +44,16 @@ awk 'BEGIN {
 }' | eclipses > out
 awk -F, 'NR > 1 && $3 == "numbered" && $4 == (NR - 2) % 2000 - 1000 && $6 == "0.001000" { right++ }
   END { exit !(right == 100000 && NR == 100001) }' out
+
+# A cell that doesn't end on its line is reported as that, even in a row that's over the 1 MiB limit.
+for line_break in '\n' '\r'; do
+  status=0
+  awk -v line_break="$line_break" 'BEGIN {
+    printf "time,uncertainty,note\n2450003,0.001,\""
+    for (i = 0; i < 200000; i++) printf "clouds "
+    print line_break "later\""
+  }' | eclipses > out 2> complaint || status=$?
+  [ "$status" = 1 ]
+  [ ! -s out ]
+  [ "$(cat complaint)" = 'eclipses: line 2: a quoted cell must end on its own line' ]
+done

@@ -7,8 +7,6 @@ pub data Observation { line: Int, minimum: Minimum }
 pub data BadInput { line: Int, problem: Text }
 
 const byte_order_mark = "\u{feff}"
-const before_digits = ascii_set(" \t\"+-.")
-const joined = "a quoted cell joins lines that each look like a minimum"
 
 // Only the two columns that are read need names of their own, which `column` checks.
 const dialect = csv.Options {
@@ -17,7 +15,8 @@ const dialect = csv.Options {
 }
 
 // The header has to name the columns `time` and `uncertainty`, and any others are ignored. So are
-// blank lines, rows of empty cells and comments.
+// blank lines, rows of empty cells and comments. A cell never holds an LF or a CR, since two ditto
+// marks (") would pass for one that does, and swallow the rows between them.
 pub fn parse(input: [u8]) -> List<Observation> {
   // No line is read as the rest of the row above it.
   claim before csv.LineReader.add_line(reader, _) { not reader.is_mid_row() }
@@ -26,13 +25,16 @@ pub fn parse(input: [u8]) -> List<Observation> {
   var observations = List<Observation>(), has_header = false
   for untrimmed in (input.strip_prefix(byte_order_mark) else input).split('\n') {
     line = untrimmed.trim_end()
-    is_skipped = not rows.is_mid_row() and (is_empty_row(line) or is_comment(line, has_header))
+    is_skipped = is_empty_row(line) or is_comment(line, has_header)
 
     // The reader gets a blank line in place of a skipped one, so that it still counts it.
     step = rows.add_line(if is_skipped { "".bytes } else { line })
-    if step is :invalid(reason) { fail malformed(rows, reason) }
+    if rows.is_mid_row() or splits_cell_at_cr(line) {
+      fail bad_row(rows, "a quoted cell must end on its own line")
+    }
+
+    if step is :invalid(reason) { fail bad_row(rows, "{reason.message()}") }
     if not has_header and not rows.names.is_empty() {
-      if joins_header_to_minimum(rows) { fail bad_row(rows, joined) }
       for name in ["time", "uncertainty"] { _ = column(rows, name) }
       has_header = true
     }
@@ -42,7 +44,6 @@ pub fn parse(input: [u8]) -> List<Observation> {
     }
   }
 
-  if rows.end() is :invalid(reason) { fail malformed(rows, reason) }
   if not has_header {
     fail BadInput { line: 1, problem: "expected the header time,uncertainty" }
   }
@@ -64,6 +65,18 @@ fn is_comment(line: [u8], is_below_header: Bool) -> Bool {
   line.starts_with("#") and not line.has('\r') and not (is_below_header and line.has(','))
 }
 
+// A reader takes a CR between quotes for text, so this gives one the line as if each CR ended it.
+fn splits_cell_at_cr(line: [u8]) -> Bool {
+  if not line.has('\r') { return false }
+  var pieces = csv.line_reader_with(dialect)
+  for piece in line.split('\r') {
+    _ = pieces.add_line(piece)
+    if pieces.is_mid_row() { return true }
+  }
+
+  false
+}
+
 fn bad_row(rows: csv.LineReader, problem: Str) -> BadInput {
   hint = if not rows.names.is_empty() and rows.raw_lines().starts_with("#") {
     " (below the header, a # line with a comma is a row, not a comment)"
@@ -72,10 +85,6 @@ fn bad_row(rows: csv.LineReader, problem: Str) -> BadInput {
   }
 
   BadInput { line: rows.line, problem: "{problem}{hint}" }
-}
-
-fn malformed(rows: csv.LineReader, reason: csv.ErrorKind) -> BadInput {
-  bad_row(rows, "{reason.message()}")
 }
 
 fn column(rows: csv.LineReader, name: Str) -> Int {
@@ -87,27 +96,7 @@ fn column(rows: csv.LineReader, name: Str) -> Int {
     else panic("there's one")
 }
 
-// Two stray quotes on different lines, such as ditto marks ("), are valid CSV for one long cell,
-// which would swallow a minimum.
-fn joins_minima(rows: csv.LineReader) -> Bool {
-  rows.row.any(cell => cell.has('\n') and cell.has(',') and cell.bytes.any(byte => byte.is_digit()))
-    and rows.raw_lines().split('\n').list().count(line => looks_like_minimum(line)) > 1
-}
-
-// A header may have any width, so a minimum that's joined to it can pass for more names too.
-fn joins_header_to_minimum(rows: csv.LineReader) -> Bool {
-  rows.raw_lines().cut('\n').1 is some(rest)
-    and rest.split('\n').any(line => looks_like_minimum(line))
-}
-
-// The quotes are in doubt, so every comma is taken to end a cell. A number needn't be readable.
-fn looks_like_minimum(line: [u8]) -> Bool {
-  line.has(',')
-    and line.split(',').any(cell => cell.trim_chars(before_digits).first() is some('0'..='9'))
-}
-
 fn read_row(rows: csv.LineReader) -> Observation {
-  if joins_minima(rows) { fail bad_row(rows, joined) }
   time = read_number(rows, "time")
   uncertainty = Uncertainty.of(read_number(rows, "uncertainty"))
     else fail bad_row(rows, "the uncertainty can't be negative")

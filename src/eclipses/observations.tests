@@ -1,6 +1,7 @@
 import ../helpers { seen }
 
 const header = "time,uncertainty\n"
+const open_cell = "a quoted cell must end on its own line"
 
 fn refusal(input: [u8]) -> Text {
   _ = parse(input) catch e { return "{e.line}: {e.problem}" }
@@ -16,10 +17,10 @@ test "reads each minimum with its line, in the order given" {
 }
 
 test "columns are found by name, and comments and blank rows are skipped" {
-  input = "\u{feff}# Algol\r\nby, Uncertainty ,TIME\r\n\r\n\"Lee,\nA.\", 0.1, 5\r\n,,\r\n# 6\r\nKim,0,7\r\n"
+  input = "\u{feff}# Algol\r\nby, Uncertainty ,TIME\r\n\r\n\"Lee, A.\", 0.1, 5\r\n,,\r\n# 6\r\nKim,0,7\r\n"
   expect parse(input) == [
     Observation { line: 4, minimum: seen("5", "0.1") },
-    Observation { line: 8, minimum: seen("7") },
+    Observation { line: 7, minimum: seen("7") },
   ]
 }
 
@@ -41,9 +42,8 @@ test "a comment may have quotes, and above the header commas too" {
     == [Observation { line: 5, minimum: seen("5") }]
 }
 
-test "a line of a quoted cell isn't a comment" {
-  expect parse("time,uncertainty,note\n5,0,\"plate\n#2\"\n6,0,\n")
-    == [Observation { line: 2, minimum: seen("5") }, Observation { line: 4, minimum: seen("6") }]
+test "a quoted cell can't go on in a line that looks like a comment" {
+  expect refusal("time,uncertainty,note\n5,0,\"plate\n#2\"\n6,0,\n") == "2: {open_cell}"
 }
 
 test "a comment can't hide rows behind a lone CR" {
@@ -52,7 +52,7 @@ test "a comment can't hide rows behind a lone CR" {
 }
 
 test "ditto marks can't fold two minima into one row" {
-  folded = "3: a quoted cell joins lines that each look like a minimum"
+  folded = "3: {open_cell}"
   expect refusal("time,uncertainty,by\n1,0,Kim\n2,0,\"\n3,0,\"\n") == folded
   expect refusal("by,time,uncertainty\nKim,1,0\n\",2,0\n\",3,0\n") == folded
   expect refusal("time,by,uncertainty\n1,Kim,0\n2,\",0\n\n 3 ,\",0\n") == folded
@@ -65,7 +65,7 @@ test "nor can they when a time is quoted, unreadable or after a cell with a comm
     "by,time,uncertainty,site\n\"Lee, A.\",2,0,\"\nKim,3,0,\"\n",
     "by,time,uncertainty,site,note\n\"Lee, A.\",2,0,\"\nKim,3,0,\",faint\n",
   )
-  expect refusal(input) == "2: a quoted cell joins lines that each look like a minimum"
+  expect refusal(input) == "2: {open_cell}"
 }
 
 test "a stray quote can't fold a minimum into the header" {
@@ -74,22 +74,34 @@ test "a stray quote can't fold a minimum into the header" {
     "id,time,uncertainty,\"\n1,1:,0:,Kim\n\",2:,0:,Kim\n",
     "id,time,uncertainty,\"\n\",2,0,Kim\n",
   )
-  expect refusal(input) == "1: a quoted cell joins lines that each look like a minimum"
+  expect refusal(input) == "1: {open_cell}"
 }
 
-test "a heading may span lines" {
-  expect parse("time,\"exposure\n(1 frame, s)\",uncertainty\n5,30,0\n")
+test "a heading can't span lines" {
+  expect refusal("time,\"exposure\n(1 frame, s)\",uncertainty\n5,30,0\n") == "1: {open_cell}"
+}
+
+test "nor can a note" {
+  input = each(
+    "id,time,note,uncertainty\n1,5,\"plate\n#2\",0\n",
+    "time,uncertainty,note\n5,0,\"seen by\nKim, Lee, Park\"\n",
+    "time,uncertainty,note\n5,0,\"Jan 5, 2020\nplate 2, left\"\n",
+  )
+  expect refusal(input) == "2: {open_cell}"
+}
+
+test "nor can a cell that's blank, isn't UTF-8 or is cut off by the file's end" {
+  line_break = each("\n", "\r")
+  expect refusal("{header}5,0\n\"{line_break}\",\"\"\n") == "3: {open_cell}"
+  expect refusal("\n\"{line_break}\"\n{header}") == "2: {open_cell}"
+  expect refusal(concat([header, "5,\"", [0xff], line_break, "\"\n"])) == "2: {open_cell}"
+  expect refusal("{header}5,\"0{each("", line_break)}") == "2: {open_cell}"
+}
+
+test "a CR outside quotes is dropped at a line's end or in an empty row, and else refused" {
+  expect parse("{header}\"\"\r,\r\"\"\n5,\"0\"\r\r\n")
     == [Observation { line: 3, minimum: seen("5") }]
-}
-
-test "a note on two lines isn't taken for two minima" {
-  expect parse(
-    each(
-      "id,time,note,uncertainty\n1,5,\"plate\n#2\",0\n",
-      "time,uncertainty,note\n5,0,\"seen by\nKim, Lee, Park\"\n",
-      "time,uncertainty,note\n5,0,\"Jan 5, 2020\nplate 2, left\"\n",
-    )
-  ) == [Observation { line: 2, minimum: seen("5") }]
+  expect refusal("{header}\"5\",\"0\"\r\"6\",0\n") == "2: a CR isn't followed by an LF"
 }
 
 test "a row of empty cells is skipped at any width, and above the header too" {
@@ -143,7 +155,7 @@ table Label | cell: Str {
   spaced    | "# 1"
   missing   | "#N/A"
   quoted    | "\"#1, A\""
-  two_lines | "\"plate\n#2\""
+  doubled   | "\"6\"\" lens\""
 }
 
 table Filler  | lines: Str {
@@ -308,7 +320,7 @@ test "a cell with a line break is refused where it opens, whatever it holds" (
         ]
         cells[at] = "{opening}{line_break}{rest}{closing}"
         input = cells.chunks(3).map(row => style.row(row)).join("")
-        expect refusal(input) == "{at / 3 + 1}: a quoted cell must end on its own line"
+        expect refusal(input) == "{at / 3 + 1}: {open_cell}"
       }
     }
   }
