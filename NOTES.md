@@ -1,21 +1,7 @@
 # Notes
 
 ## Open questions
-- **Are the errors of the reference time and the period independent?** SPEC.md gives no covariance,
-  so they're taken to be. That's right for a reference near the middle of the data that it came from.
-- **Is the secondary's phase exact?** SPEC.md gives it no uncertainty, so it's taken to be exact, and
-  the same in every cycle. A phase that's off by 0.002 makes a secondary that's timed to 0.0002 of a
-  period fit nothing. The alternative is one more input, for the phase's uncertainty.
-- **Should a row be left out by putting # before it?** That can't be told from a row whose id is
-  `#1`, and rule 7 comes first. So below the header, a # line with a comma is read as a row, and gets
-  a verdict or refuses the file. To leave a row out, move it above the header as a comment.
-- **Is it enough to round from 30 places?** Residuals and uncertainties are worked out to 30 places,
-  and printing rounds those. So a value within 1e-30 of a tie can print as the tie does, and with
-  `--places 30` an uncertainty is rounded down. For example, uncertainties of 0.0000005 and 1e-20
-  combine to print as 0.000000, not 0.000001. That's taken to be too small to matter.
-- **Should more kinds of file be read?** A file is refused if its header begins with #, as in
-  `#,time,uncertainty`, which is a comment. So is one with a row that isn't UTF-8, or with a quote
-  in an unquoted cell, as in `6" lens`, even in a column that's ignored.
+None.
 
 ## What must always hold
 1. A minimum gets a number only if that eclipse fits it and no other cycle or type does.
@@ -31,6 +17,8 @@
 9. A cell never holds a line break, LF or CR, even in the header, an ignored column or an empty row.
 
 ## Other rules
+- The errors of the reference time and the period that a user gives are independent.
+- The secondary's phase is exact, and the same in every cycle.
 - A number may have 30 digits on each side of the point, and an exponent that fits in 32 bits. A
   longer one is refused.
 - The period and the multiple must be above 0, and the secondary's phase between 0 and 1, exclusive.
@@ -46,7 +34,12 @@
   the message says that, whatever else is wrong with the row.
 - Lines are numbered by their LFs. A CR outside quotes is dropped at a line's end or in an empty row,
   and refuses the file anywhere else.
+- Below the header, a # line with a comma is a row, and gets a verdict or refuses the file. To leave
+  a row out, move it above the header as a comment.
+- A header that begins with #, a row that isn't UTF-8, and a quote in an unquoted cell each refuse
+  the file, even if the column is ignored.
 - Column names ignore case, spaces around a cell are dropped, and rows of empty cells are skipped.
   Columns that are ignored may share a name.
 - Printed residuals and uncertainties are rounded half to even, from their values at 30 places.
-  Verdicts use the unrounded values.
+  That's enough, though a value within 1e-30 of a tie can print as the tie does, and with
+  `--places 30` an uncertainty is rounded down. Verdicts use the unrounded values.

@@ -15,6 +15,10 @@ eclipse fits, **ambiguous** if several do, and **no-fit** if none does. Every cy
 each with its own uncertainty, and the comparison is exact, with no floats.
 
 Uncertainties are standard errors. Use one unit and one time scale throughout, such as BJD in days.
+The errors of the reference time and the period are taken to be independent.
+
+The secondary's phase is taken as exact, with no uncertainty of its own. A phase that's slightly off
+shows up as well-timed secondaries that fit nothing.
 
 ## The command
 Build it with `stet build src/eclipses/main.stet -o tmp/eclipses`. With this in minima.csv:
@@ -45,6 +49,10 @@ prints:
   where that cell opens. A quoted cell may hold commas and doubled quotes, and lines may end in CRLF.
 - A line that begins with # is a comment, unless it's below the header and has a comma. Then it's a
   row like any other, so the id `#1` is accepted and the time `#N/A` is refused.
+- Each of these refuses the file too, even if the column is ignored:
+  - A header that begins with #, as in `#,time,uncertainty`, since it's taken for a comment.
+  - A row that isn't UTF-8.
+  - A quote in an unquoted cell, as in `6" lens`. Write `"6"" lens"`.
 - `-k` or `--multiple` sets the multiple (3 by default), and `--places` the decimal places (6).
 - Each candidate gets a row. If there are more than `--max-listed` (20), one row gives them all as
   ranges, as in `candidates: primary in cycles 91 to 111; secondary in cycles 91 to 110`.

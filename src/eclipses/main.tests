@@ -54,6 +54,14 @@ test "both of the ephemeris's uncertainties count" with scenarios {
   })
 }
 
+test "a phase that's slightly off leaves a well-timed secondary with no fit" with scenarios {
+  input = "time,uncertainty\n2450000.8,0.0004\n"
+  with_tool(() => {
+    expect run_command(star(phase: "0.4"), input: input).stdout.contains(",numbered,0,secondary,")
+    expect run_command(star(phase: "0.402"), input: input).stdout.contains(",no-fit,")
+  })
+}
+
 test "too many candidates to list are given as ranges" with scenarios {
   with_tool(() => {
     expect run_command("{star()} in -k 800 --max-listed 1") == printed([

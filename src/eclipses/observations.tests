@@ -133,6 +133,16 @@ test "a missing header is refused, so the first minimum isn't taken for one" {
     == "1: the header needs one column named time"
 }
 
+test "a header that begins with # is a comment, so the file is refused" {
+  expect refusal("#,time,uncertainty\n1,5,0\n") == "2: the header needs one column named time"
+}
+
+test "even an ignored cell has to be UTF-8, and quoted if it has a quote" {
+  start = "time,uncertainty,note\n5,0,"
+  expect refusal(concat([start, [0xe9], "\n"])) == "2: the data isn't valid UTF-8"
+  expect refusal("{start}6\" lens\n") == "2: an unquoted cell contains a quote"
+}
+
 test "a bad row is refused with its line" {
   misfit = "must be a number, with at most 30 digits on each side of the point"
   expect refusal("{header}5,0.1\nnan,0.1\n") == "3: the time {misfit}"
