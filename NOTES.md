@@ -1,9 +1,14 @@
 # Notes
 
 ## Open questions
-None.
+- If an uncertainty rounds up to a power of ten, as 0.0009996 does to 0.00100, which digit is its
+  third? For now it's the rounded uncertainty's, so the value gets five places and not six.
+- Should "can't refine" be the very first words on standard error? For now they follow `eclipses: `,
+  as every other message does.
 
 ## What must always hold
+Rules 1 to 6 are about any one ephemeris, given or refined.
+
 1. A minimum gets a number only if that eclipse fits it and no other cycle or type does.
 2. If several eclipses fit, the minimum is marked ambiguous, and its candidates are all of those and
    no others, however far they are from the nearest one.
@@ -15,6 +20,10 @@ None.
 8. Every line that isn't the header, a comment or an empty row gets its own verdict under its own line
    number, or else the file is refused.
 9. A cell never holds a line break, LF or CR, even in the header, an ignored column or an empty row.
+10. A refined ephemeris is the fit of exactly the minima that its report shows as numbered. No
+    ambiguous or no-fit minimum has any weight in it.
+11. The same file with the printed ephemeris, and without `--refine`, gives exactly the same report.
+12. The order of the rows never changes the refined ephemeris, or any minimum's verdict.
 
 ## Other rules
 - The errors of the reference time and the period that a user gives are independent.
@@ -22,13 +31,17 @@ None.
 - A number may have 30 digits on each side of the point, and an exponent that fits in 32 bits. A
   longer one is refused.
 - The period and the multiple must be above 0, and the secondary's phase between 0 and 1, exclusive.
-- An uncertainty may be 0, which means exact. It can't be negative or left blank.
+- An uncertainty may be 0, which means exact, except with `--refine`. There a 0 is refused even in a
+  row that would never be numbered. It can't be negative or left blank.
+- The reference cycle is written like any other number, so `1e3` and `1000.0` are whole. The cycles
+  that are reported may have more than its 30 digits.
 - The only eclipse that fits needn't be the nearest in time, since one further from the reference is
   less certain. The minimum gets the number of the one that fits.
 - If the multiple times the period's uncertainty is as large as the period, endlessly many eclipses
   fit. Every minimum is then ambiguous, and its candidates are ranges with open ends.
 - If nothing fits and a primary and a secondary are equally near, the primary is given as the nearest.
-- Each minimum is judged alone. Two may get the same number, and results keep the input's order.
+- Each minimum is judged alone, and affects another's verdict only through the fit. Two may get the
+  same number, and results keep the input's order.
 - One bad row refuses the whole file, and no results are printed. A row may have up to 1 MiB.
 - Of several bad rows, the first is reported. If it has a quoted cell that doesn't end on its line,
   the message says that, whatever else is wrong with the row.
@@ -43,3 +56,9 @@ None.
 - Printed residuals and uncertainties are rounded half to even, from their values at 30 places.
   That's enough, though a value within 1e-30 of a tie can print as the tie does, and with
   `--places 30` an uncertainty is rounded down. Verdicts use the unrounded values.
+- A fit's weights are rounded down, to 60 significant digits or more. The rest of it is exact until
+  its results are rounded. The scatter is printed half to even, from its value at 30 places.
+- Refining succeeds if the 100th fit settles. A value that its option would refuse ends it at once,
+  even if a later fit might have mended that.
+- An uncertainty of 1000 or more rounds its value to tens, or further. A period that rounds to 0 is
+  refused, and so is a rounded value or uncertainty with a digit other than 0 past the 30th place.
