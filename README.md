@@ -4,9 +4,11 @@ A Stet library, with a small command, that numbers the observed minima of an ecl
 measures how early or late each came, and marks those that can't be numbered with confidence.
 
 ## The rule
-Cycle 0 begins with the primary eclipse at the reference time. For the eclipse of cycle n:
+A cycle begins with its primary eclipse. The one at the reference time is the reference cycle's, which
+is cycle 0 unless you say otherwise. For the eclipse of cycle n:
 
-    x           = n for the primary, or n + secondary phase for the secondary
+    position    = n for the primary, or n + secondary phase for the secondary
+    x           = position - reference cycle
     residual    = observed time - (reference + x * period)
     uncertainty = sqrt(observed uncertainty² + reference uncertainty² + (x * period uncertainty)²)
 
@@ -53,6 +55,8 @@ prints:
   - A header that begins with #, as in `#,time,uncertainty`, since it's taken for a comment.
   - A row that isn't UTF-8.
   - A quote in an unquoted cell, as in `6" lens`. Write `"6"" lens"`.
+- `--reference-cycle N` sets the reference cycle, a whole number of up to 30 digits. Every cycle that's
+  printed is counted that way.
 - `-k` or `--multiple` sets the multiple (3 by default), and `--places` the decimal places (6).
 - Each candidate gets a row. If there are more than `--max-listed` (20), one row gives them all as
   ranges, as in `candidates: primary in cycles 91 to 111; secondary in cycles 91 to 110`.
@@ -88,6 +92,7 @@ fn main() {
 `candidates.list(limit)` lists the candidates, and `star.timing(minimum, eclipse)` measures any one
 of them. A value that's out of range, such as a negative uncertainty, panics when it's put in a
 record, so check outside input with `Uncertainty.of`, `Positive.of` and `Phase.of`, which return none.
+An `Ephemeris` may also be given a `reference_cycle`, which is a `big.Integer`.
 
 ## What's proved
 **Verdicts,** for every ephemeris, minimum and multiple:

@@ -88,12 +88,13 @@ data World {
   reference_error: Small,  // in tenths
   period_error: Small,     // in tenths
   multiple: Tenths,        // in halves
+  reference_cycle: i8,
 }
 
 // This model tries one eclipse, in plain Ints. It returns the residual in tenths if the eclipse
 // fits.
 fn World.try_eclipse(self, cycle: Int, is_secondary: Bool) -> Int? {
-  distance = 10 * cycle + if is_secondary { @phase } else { 0 }
+  distance = 10 * (cycle - @reference_cycle) + if is_secondary { @phase } else { 0 }
   residual = Int(@offset) - @period * distance
   variance = (10 * @observed_error).pow(2)
     + (10 * @reference_error).pow(2)
@@ -108,13 +109,14 @@ fn World.check(self) {
     period: exact("{@period}"),
     period_uncertainty: exact("{@period_error}e-1"),
     secondary_phase: exact("{@phase}e-1"),
+    reference_cycle: Integer.from_int(@reference_cycle),
   }
 
   minimum = seen("{24_500_000 + Int(@offset)}e-1", "{@observed_error}e-1")
   verdict = classify(ephemeris, minimum, exact("{@multiple * 5}e-1"))
 
   var fitting = List<(Eclipse, Int)>()
-  for cycle in -40..=40 {
+  for cycle in Int(@reference_cycle) - 40..=Int(@reference_cycle) + 40 {
     as_primary = @try_eclipse(cycle, false)
     as_secondary = @try_eclipse(cycle, true)
     if as_primary is some(residual) { fitting.push((primary(cycle), residual)) }
@@ -147,6 +149,7 @@ test "agrees at each time, as the verdicts change" {
       reference_error: 0,
       period_error: 1,
       multiple: 3,
+      reference_cycle: 0,
     }.check()
   }
 }
@@ -155,7 +158,7 @@ test "agrees at each time, as the verdicts change" {
 fn is_fit(drawn: ExtremeCase, cycle: Integer, kind: Kind) -> Bool {
   (ephemeris, minimum) = (drawn.ephemeris(), drawn.minimum())
   unit = Integer.from_int(10).pow(30)
-  var distance = cycle.mul(unit)
+  var distance = cycle.sub(ephemeris.reference_cycle).mul(unit)
   if kind is :secondary { distance = distance.add(ephemeris.secondary_phase.units) }
   predicted = ephemeris.reference.units.mul(unit).add(distance.mul(ephemeris.period.units))
   residual = minimum.time.units.mul(unit).sub(predicted)

@@ -11,19 +11,20 @@ pub type Phase = Number
   where it.is_positive() and it.is_below(Number.of(1)), "must be above 0 and below 1"
 
 pub data Ephemeris {
-  reference: Number,  // the time of the primary eclipse of cycle 0
+  reference: Number,  // the time of the primary eclipse of the reference cycle
   reference_uncertainty: Uncertainty,
   period: Positive,
   period_uncertainty: Uncertainty,
   secondary_phase: Phase,  // how far through the cycle the secondary eclipse falls
+  reference_cycle: Integer = Integer.from_int(0),
 }
 
 pub data Minimum { time: Number, uncertainty: Uncertainty }
 
 pub type Kind = primary | secondary
 
-// A cycle begins with its primary eclipse, so the secondary just before the reference is
-// cycle -1's.
+// A cycle begins with its primary eclipse, so the secondary just before the reference belongs to
+// the cycle before the reference cycle.
 pub data Eclipse { cycle: Integer, kind: Kind }
 
 pub fn Eclipse.primary(cycle: Integer) -> Eclipse { Eclipse { cycle, kind: :primary } }
@@ -46,7 +47,8 @@ pub spec fn squared(n: Int) -> Int { n * n }
 
 // The signed distance in cycles from the reference, in units of 1/one.
 pub spec fn Ephemeris.distance(self, cycle: Int, kind: Kind) -> Int {
-  cycle * one() + if kind is :secondary { @secondary_phase.units.value() } else { 0 }
+  (cycle - @reference_cycle.value()) * one()
+    + if kind is :secondary { @secondary_phase.units.value() } else { 0 }
 }
 
 // In units of 1/one².
@@ -168,15 +170,16 @@ internal fn Ephemeris.series(self, minimum: Minimum, kind: Kind) -> Series {
 
   unit = scale()
   phase = if kind is :secondary { @secondary_phase.units } else { Integer.from_int(0) }
+  distance_at_zero = phase.sub(@reference_cycle.mul(unit))
   observed = minimum.uncertainty.units.mul(unit)
   reference = @reference_uncertainty.units.mul(unit)
   series = Series {
     residual_at_zero: minimum.time.units.sub(@reference.units)
       .mul(unit)
-      .sub(@period.units.mul(phase)),
+      .sub(@period.units.mul(distance_at_zero)),
     period: @period.units.mul(unit),
     fixed_variance: observed.mul(observed).add(reference.mul(reference)),
-    drift_at_zero: @period_uncertainty.units.mul(phase),
+    drift_at_zero: @period_uncertainty.units.mul(distance_at_zero),
     drift_per_cycle: @period_uncertainty.units.mul(unit),
   }
 

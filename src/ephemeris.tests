@@ -30,6 +30,18 @@ test "uncertainty grows backward as it does forward" (distance: u32) {
   expect forward.is_below(drifting.timing(minimum, primary(-Int(distance) - 1)).uncertainty)
 }
 
+test "uncertainty grows from the reference time, whatever its cycle" (first: i32, distance: i32) {
+  drifting = star("0.001", "1e-7", "0.3")
+  renumbered = Ephemeris { ..drifting, reference_cycle: Integer.from_int(first) }
+  minimum = seen("2450000", "0.002")
+  for kind in Kind.all {
+    eclipse = Eclipse { cycle: Integer.from_int(distance), kind }
+    same = Eclipse { cycle: eclipse.cycle.add_int(first), kind }
+    expect renumbered.timing(minimum, same)
+      == Timing { ..drifting.timing(minimum, eclipse), eclipse: same }
+  }
+}
+
 test "values that make no sense can't go in an ephemeris" {
   expect Uncertainty.of(exact("-1e-30")) is none
   expect Positive.of(exact(each("0", "-1"))) is none

@@ -1,4 +1,5 @@
 // Generates inputs at the limit of 30 digits on each side of the point, large and small.
+import big { Integer }
 import ./ephemeris { Ephemeris, Minimum }
 import ./helpers { exact }
 import ./number { Number }
@@ -29,6 +30,7 @@ pub data ExtremeCase {
   reference_error: Extreme?,
   period_error: Extreme?,
   multiple: Extreme,
+  reference_cycle: i128,
 }
 
 fn Fraction.digits(self) -> Text {
@@ -62,6 +64,7 @@ pub fn ExtremeCase.ephemeris(self) -> Ephemeris {
     period: @period.number(),
     period_uncertainty: or_zero(@period_error),
     secondary_phase: Extreme.below_one(@phase).number(),
+    reference_cycle: Integer.from_i128(@reference_cycle),
   }
 }
 
@@ -83,6 +86,7 @@ pub fn corner(bits: Int) -> ExtremeCase {
     reference_error: end_of_range(bits, 6),
     period_error: end_of_range(bits, 7),
     multiple: end_of_range(bits, 8),
+    reference_cycle: 0,
   }
 }
 

@@ -43,6 +43,15 @@ pub fn Number.is_below(self, other: Number) -> Bool {
   @units.compare(other.units) < 0
 }
 
+// Returns none if the number isn't whole.
+pub fn Number.to_integer(self) -> Integer? {
+  claim (result is not none) == (@units.value() % scale().value() == 0)
+  claim if result is some(whole) { whole.value() * scale().value() == @units.value() }
+
+  division = @units.div_rem_floor(scale()) else panic("the scale isn't zero")
+  if division.remainder.is_zero() { division.quotient } else { none }
+}
+
 fn power_of_ten(exponent: Size) -> Integer {
   claim result.value() == power(10, exponent)
 

@@ -32,6 +32,11 @@ test "refuses more digits, and doesn't round them away" {
     is none
 }
 
+test "only a whole number is an integer" {
+  expect exact(each("-1000", "-1e3", "-1000.0")).to_integer() == Integer.from_int(-1000)
+  expect exact(each("0.5", "-0.5", "1e-30")).to_integer() is none
+}
+
 test "rounds to the nearest, and a tie to even" {
   expect exact("0.126").to_fixed(2) == "0.13"
   expect exact("0.125").to_fixed(2) == "0.12"

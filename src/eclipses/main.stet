@@ -6,24 +6,28 @@ import system
 import ./observations
 import ./report { Report }
 
+type Whole = Number where it.to_integer() is not none, "must be a whole number"
+
 // Numbers the observed eclipses of a pair of stars. The input is CSV with the columns time and
 // uncertainty. Any unit will do in place of days, if it's used throughout.
 data Options {
-  file: cli.FileOrDash?,               // the minima, or else standard input
-  reference: Number,                   // the time of the primary eclipse of cycle 0
-  reference_uncertainty: Uncertainty,  // the standard error of that time
-  period: Positive,                    // the length of one cycle
-  period_uncertainty: Uncertainty,     // the standard error of the period
-  secondary_phase: Phase,              // where the secondary falls in the cycle, such as 0.5
-  multiple: Positive = Number.of(3),   // how many combined uncertainties a residual may be
-  places: Places = 6,                  // decimal places for residuals and uncertainties
-  max_listed: Size = 20,               // give more candidates than this as ranges
+  file: cli.FileOrDash?,                  // the minima, or else standard input
+  reference: Number,                      // the time of a primary eclipse
+  reference_uncertainty: Uncertainty,     // the standard error of that time
+  reference_cycle: Whole = Number.of(0),  // the cycle of that eclipse
+  period: Positive,                       // the length of one cycle
+  period_uncertainty: Uncertainty,        // the standard error of the period
+  secondary_phase: Phase,                 // where the secondary falls in the cycle, such as 0.5
+  multiple: Positive = Number.of(3),      // how many combined uncertainties a residual may be
+  places: Places = 6,                     // decimal places for residuals and uncertainties
+  max_listed: Size = 20,                  // give more candidates than this as ranges
 }
 
 Options is cli.Cli {
   file as "FILE",
   reference as "--reference TIME",
   reference_uncertainty as "--reference-uncertainty DAYS",
+  reference_cycle as "--reference-cycle N",
   period as "--period DAYS",
   period_uncertainty as "--period-uncertainty DAYS",
   secondary_phase as "--secondary-phase FRACTION",
@@ -37,6 +41,7 @@ fn Options.report(self) -> Report {
     period: @period,
     period_uncertainty: @period_uncertainty,
     secondary_phase: @secondary_phase,
+    reference_cycle: @reference_cycle.to_integer() else panic("it's whole"),
   }
 
   Report { ephemeris, multiple: @multiple, places: @places, max_listed: @max_listed }

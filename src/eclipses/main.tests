@@ -140,6 +140,29 @@ test "CRLF endings, quotes in comments and cells that end on their line are read
   })
 }
 
+fn file_of(rows: [Str]) -> Text { "time,uncertainty\n" + rows.map(row => "{row}\n").join("") }
+
+test "every cycle is counted from the reference cycle, in notes too" with scenarios {
+  input = file_of(["2450250.503,0.001", "2450026.1,0.001", "2425001.0,0.01"])
+  with_tool(() => {
+    expect run_command("{readme_star} --reference-cycle 1000 --max-listed 1", input: input)
+      == printed([
+        "2,2450250.503,numbered,1100,primary,0.003000,0.004142,",
+        "3,2450026.1,no-fit,,,,,nearest: secondary in cycle 1010; residual -0.400000 +/- 0.001155",
+        "4,2425001,ambiguous,,,,,candidates: primary in cycle -9000; secondary in cycle -9000",
+      ])
+  })
+}
+
+test "the reference cycle may have 30 digits, and either sign" with scenarios {
+  nines = "9".repeat(29)
+  (first, tenth) = each(("{nines}9", "1{"0".repeat(29)}9"), ("-{nines}9", "-{nines[1..]}89"))
+  with_tool(() => {
+    expect run_command("{star()} --reference-cycle {first} in")
+      == printed(["2,2450020.002,numbered,{tenth},primary,0.002000,0.001000,"])
+  })
+}
+
 test "a missing file is reported" with scenarios {
   with_tool(() => {
     expect run_command("{star()} x")
@@ -154,6 +177,8 @@ test "a bad option is refused by name" with scenarios {
     (star(period_uncertainty: "-1"), "--period-uncertainty: can't be negative"),
     (star(phase: "1"), "--secondary-phase: must be above 0 and below 1"),
     ("{star()} -k 0", "--multiple: must be above 0"),
+    ("{star()} --reference-cycle 0.5", "--reference-cycle: must be a whole number"),
+    ("{star()} --reference-cycle 1{"0".repeat(30)}", "--reference-cycle must be a number"),
   )
   with_tool(() => {
     outcome = run_command("{arguments} in")
