@@ -63,6 +63,13 @@ fn power_of_ten(exponent: Size) -> Integer {
 // Whether a count of units leaves at most 30 digits before the point.
 pub spec fn is_within_limit(units: Int) -> Bool { units.abs() < power(10, 60) }
 
+// Whether `read` would accept the number, once it's printed.
+pub fn Number.is_readable(self) -> Bool {
+  claim result == is_within_limit(@units.value())
+
+  @units.abs().compare(power_of_ten(2 * max_digits)) < 0
+}
+
 // The digits of a number such as -1.25, without its point.
 data Mantissa { is_negative: Bool, digits: Text, places: Size }
 
