@@ -57,7 +57,8 @@ Rules 1 to 6 are about any one ephemeris, given or refined.
   That's enough, though a value within 1e-30 of a tie can print as the tie does, and with
   `--places 30` an uncertainty is rounded down. Verdicts use the unrounded values.
 - A fit's weights are rounded down, to 60 significant digits or more. The rest of it is exact until
-  its results are rounded. The scatter is printed half to even, from its value at 30 places.
+  its results are rounded, so only a tie that hangs on the weights' last digits may go either way.
+- The scatter is printed half to even, from its value at 30 places.
 - Refining succeeds if the 100th fit settles. A value that its option would refuse ends it at once,
   even if a later fit might have mended that.
 - An uncertainty of 1000 or more rounds its value to tens, or further. A period that rounds to 0 is
