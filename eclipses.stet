@@ -1,4 +1,5 @@
-// The library's entry point, which gives each observed minimum a verdict.
+// The library's entry point, which gives each observed minimum a verdict, and refines an ephemeris
+// from those verdicts.
 pub module
 
 import big { Integer }
@@ -6,6 +7,7 @@ import ./src/candidates { fits, loses_count }
 import ./src/cycles
 import ./src/ephemeris
 import ./src/number
+import ./src/refinement { Numbered, check_weighable, fit, max_fits }
 
 // The types that callers use. Each is described where it's defined.
 pub type Number = number.Number
@@ -22,6 +24,10 @@ pub type Timing = ephemeris.Timing
 pub type Candidates = candidates.Candidates
 pub type Cycles = cycles.Cycles
 pub type Sample<T> = cycles.Sample<T>
+
+pub type Refinement = refinement.Refinement
+pub type RefineError = refinement.RefineError
+pub type Parameter = refinement.Parameter
 
 pub type Verdict =
   | numbered(Timing)         // Exactly one eclipse fits.
@@ -82,4 +88,30 @@ pub fn classify(ephemeris: Ephemeris, minimum: Minimum, multiple: Positive) -> V
     :only(eclipse) => :numbered(ephemeris.timing(minimum, eclipse))
     :several(_, _) => :ambiguous(found)
   }
+}
+
+// Fits a new ephemeris to the minima that are numbered, and judges them all afresh by that, until a
+// fit numbers just the minima that it was made from. `classify` gives the verdicts by the result.
+pub fn refine(given: Ephemeris, minima: [Minimum], multiple: Positive) -> Refinement
+    fails refinement.RefineError {
+  check_weighable(given, minima)
+  var rows = numbered(given, minima, multiple)
+  if rows.is_empty() { fail RefineError.nothing_numbered(0) }
+  for earlier_fits in 0..max_fits {
+    // An earlier fit is no measurement, so each one starts from the given ephemeris.
+    fitted = fit(given, rows)
+    renumbered = numbered(fitted.ephemeris, minima, multiple)
+    if renumbered == rows { return fitted }
+    if renumbered.is_empty() { fail RefineError.nothing_numbered(earlier_fits + 1) }
+    rows = renumbered
+  }
+
+  fail RefineError.unsettled
+}
+
+fn numbered(ephemeris: Ephemeris, minima: [Minimum], multiple: Positive) -> List<Numbered> {
+  minima.filter_map(minimum => {
+    :numbered(timing) = classify(ephemeris, minimum, multiple) else return none
+    Numbered { minimum, eclipse: timing.eclipse }
+  })
 }

@@ -8,6 +8,10 @@ pub data Ratio { numerator: Integer, denominator: Integer } where denominator.si
 
 pub fn Ratio.whole(n: Integer) -> Ratio { Ratio { numerator: n, denominator: Integer.from_int(1) } }
 
+pub fn Ratio.one_over(n: Integer) -> Ratio {
+  Ratio { numerator: Integer.from_int(1), denominator: n }
+}
+
 pub fn Ratio.times(self, other: Ratio) -> Ratio {
   Ratio {
     numerator: @numerator.mul(other.numerator),

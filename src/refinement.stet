@@ -1,0 +1,139 @@
+// Makes a new ephemeris from the given one and the minima that are numbered.
+import big { Integer }
+import ./ephemeris { Eclipse, Ephemeris, Minimum, Positive }
+import ./least_squares { Line, Measurement }
+import ./number { Number, scale }
+import ./rounding { Estimate, Ratio }
+
+// How many fits may be made before refining gives up.
+pub const max_fits = 100
+
+pub data Refinement {
+  ephemeris: Ephemeris,
+  numbered_count: Size,  // how many minima it was fitted to
+  scatter: Number,       // sqrt(chi-squared / numbered_count), rounded in its 30th place
+}
+
+// The values of an ephemeris that a fit gives.
+pub table Parameter     | title: Str {
+  reference_cycle       | "reference cycle"
+  reference             | "reference time"
+  reference_uncertainty | "reference time's uncertainty"
+  period                | "period"
+  period_uncertainty    | "period's uncertainty"
+}
+
+pub type RefineError =
+  | zero_uncertainty(Parameter)   // One of the given ephemeris's can't be weighed.
+  | exact_minimum(index: Size)    // Nor can this minimum's, which is the first that's 0.
+  | nothing_numbered(fits: Size)  // by the ephemeris after this many fits
+  | unsettled                     // after `max_fits`
+  | too_many_digits(Parameter)    // A fit gave one that `Number.read` would refuse.
+  | period_not_positive           // A fit gave one that's 0 or less, once it's rounded.
+
+pub RefineError is Shown {
+  fn text(self) -> Text {
+    "can't refine: " + match self {
+      :zero_uncertainty(parameter) => "the {parameter.title} is 0"
+      :exact_minimum(index) => "the minimum at index {index} has an uncertainty of 0"
+      :nothing_numbered(0) => "the given ephemeris numbers no minimum"
+      :nothing_numbered(fits) => "fit {fits} numbers no minimum"
+      :unsettled => "the numbering doesn't settle in {max_fits} fits"
+      :too_many_digits(parameter) =>
+        "the fitted {parameter.title} has more than 30 digits on one side of the point"
+      :period_not_positive => "the fitted period isn't above 0"
+    }
+  }
+}
+
+pub data Numbered { minimum: Minimum, eclipse: Eclipse }
+
+// Fails unless every uncertainty is above 0, whether or not its minimum would be numbered.
+pub fn check_weighable(given: Ephemeris, minima: [Minimum]) {
+  if not given.reference_uncertainty.is_positive() {
+    fail RefineError.zero_uncertainty(:reference_uncertainty)
+  }
+
+  if not given.period_uncertainty.is_positive() {
+    fail RefineError.zero_uncertainty(:period_uncertainty)
+  }
+
+  if minima.find_where(minimum => not minimum.uncertainty.is_positive()) is some(index) {
+    fail RefineError.exact_minimum(index)
+  }
+}
+
+// Makes one fit. There has to be a row, and every uncertainty has to be above 0.
+pub fn fit(given: Ephemeris, rows: [Numbered]) -> Refinement {
+  line = Line.fit(measurements(given, rows)) else panic("a time and a period fix a line")
+  reference_cycle = line.middle_cycle()
+  position = Number { units: reference_cycle.mul(scale()) }
+  if not position.is_readable() { fail RefineError.too_many_digits(:reference_cycle) }
+
+  scatter_squared = line.chi_squared().times(Ratio.one_over(Integer.from_int(rows.size)))
+  (reference, reference_uncertainty) = quote(
+    widened(line.estimate(:time_at(position)), scatter_squared),
+    :reference,
+    :reference_uncertainty,
+  )
+  (period, period_uncertainty) =
+    quote(widened(line.estimate(:period), scatter_squared), :period, :period_uncertainty)
+  Refinement {
+    ephemeris: Ephemeris {
+      reference,
+      reference_uncertainty,
+      period: Positive.of(period) else fail RefineError.period_not_positive,
+      period_uncertainty,
+      secondary_phase: given.secondary_phase,
+      reference_cycle,
+    },
+    numbered_count: rows.size,
+    scatter: Number {
+      units: scatter_squared.times(Ratio.whole(scale().mul(scale()))).nearest_root(),
+    },
+  }
+}
+
+fn measurements(given: Ephemeris, rows: [Numbered]) -> List<Measurement> {
+  reference = Minimum { time: given.reference, uncertainty: given.reference_uncertainty }
+  var all = rows.map(row => measurement(given, row))
+  all.push(measurement(given, Numbered {
+    minimum: reference,
+    eclipse: Eclipse.primary(given.reference_cycle),
+  }))
+
+  all.push(Measurement {
+    quantity: :period,
+    value: given.period,
+    uncertainty: given.period_uncertainty,
+  })
+
+  all
+}
+
+fn measurement(given: Ephemeris, row: Numbered) -> Measurement {
+  start = row.eclipse.cycle.mul(scale())
+  units = if row.eclipse.kind is :secondary {
+    start.add(given.secondary_phase.units)
+  } else {
+    start
+  }
+
+  Measurement {
+    quantity: :time_at(Number { units }),
+    value: row.minimum.time,
+    uncertainty: row.minimum.uncertainty,
+  }
+}
+
+// Multiplies the uncertainty by the scatter, if that's above 1.
+fn widened(estimate: Estimate, scatter_squared: Ratio) -> Estimate {
+  if scatter_squared.numerator.compare(scatter_squared.denominator) <= 0 { return estimate }
+  Estimate { ..estimate, variance: estimate.variance.times(scatter_squared) }
+}
+
+fn quote(estimate: Estimate, name: Parameter, uncertainty_name: Parameter) -> (Number, Positive) {
+  uncertainty =
+    estimate.rounded_uncertainty() else fail RefineError.too_many_digits(uncertainty_name)
+  (estimate.rounded_value() else fail RefineError.too_many_digits(name), uncertainty)
+}
