@@ -1,6 +1,6 @@
 // The command `eclipses`, which reads a file of minima and prints the library's verdict on each.
 import cli
-import eclipses { Ephemeris, Number, Phase, Places, Positive, Uncertainty }
+import eclipses { Ephemeris, Number, Phase, Places, Positive, Uncertainty, refine }
 import io
 import system
 import ./observations
@@ -21,7 +21,12 @@ data Options {
   multiple: Positive = Number.of(3),      // how many combined uncertainties a residual may be
   places: Places = 6,                     // decimal places for residuals and uncertainties
   max_listed: Size = 20,                  // give more candidates than this as ranges
+  refine: Bool,                           // refit the ephemeris to the minima that it numbers
 }
+  where not refine or reference_uncertainty.is_positive(),
+    "--reference-uncertainty: must be above 0 with --refine",
+    not refine or period_uncertainty.is_positive(),
+    "--period-uncertainty: must be above 0 with --refine"
 
 Options is cli.Cli {
   file as "FILE",
@@ -54,12 +59,23 @@ fn main() -> u8 {
   input = read_input(options.file) catch e { return io.report(2, "eclipses: {e}") }
 
   // All of the input is checked first, so that a bad row can't leave half a report.
-  observed = observations.parse(input) catch e {
+  observed = observations.parse(input, are_weighed: options.refine) catch e {
     return io.report(1, "eclipses: line {e.line}: {system.unquoted_line(e.problem)}")
   }
 
-  chosen = options.report()
+  var chosen = options.report(), preamble = ""
+  if options.refine {
+    minima = observed.map(observation => observation.minimum)
+    refined = refine(chosen.ephemeris, minima, chosen.multiple) catch e {
+      return io.report(4, "eclipses: {system.unquoted_line(e.text())}")
+    }
+
+    chosen.ephemeris = refined.ephemeris
+    preamble = report.preamble(refined, minima.size)
+  }
+
   io.with_stdout(print => {
+    print(preamble)
     print(report.header)
     for observation in observed { print(chosen.rows(observation)) }
   }) catch e {

@@ -163,6 +163,145 @@ test "the reference cycle may have 30 digits, and either sign" with scenarios {
   })
 }
 
+// The ephemeris that's printed has to give the same rows by itself.
+fn expect_refined(options: Str, input: Str, summary: Str, ephemeris: Str, rows: [Str]) {
+  with_tool(() => {
+    expect run_command("{readme_star} {options}", input: input)
+      == CommandResult { stdout: "# refined from {summary}\n# {ephemeris}\n{printed(rows).stdout}" }
+    expect run_command(ephemeris, input: input) == printed(rows)
+  })
+}
+
+test "refining steps outward to a minimum that was ambiguous" with scenarios {
+  input = file_of([
+    "2450250.503,0.001",
+    "2449751.498,0.002",
+    "2450026.1,0.001",
+    "2425000.21,0.01",
+    "2350000.34,0.02",
+  ])
+  ephemeris = "--reference-cycle=-17 --reference=2449957.99955 --reference-uncertainty=0.000365 "
+    + "--period=2.500028995 --period-uncertainty=0.000000447 --secondary-phase=0.4"
+  rows = [
+    "2,2450250.503,numbered,100,primary,0.000058,0.001066,",
+    "3,2449751.498,numbered,-100,secondary,0.000845,0.002033,",
+    "4,2450026.1,no-fit,,,,,nearest: secondary in cycle 10; residual -0.400344 +/- 0.001065",
+    "5,2425000.21,numbered,-10000,primary,-0.000093,0.010957,",
+    "6,2350000.34,numbered,-40000,secondary,-0.000255,0.026824,",
+  ]
+  expect_refined("--refine", input, "4 of 5 minima; scatter 0.42", ephemeris, rows)
+}
+
+test "a scatter above 1 widens the uncertainties" with scenarios {
+  input = file_of([
+    "2450250.503,0.001",
+    "2450500.501,0.001",
+    "2450750.508,0.001",
+    "2451001.506,0.001",
+  ])
+  ephemeris = "--reference-cycle=98 --reference=2450245.501763 --reference-uncertainty=0.000635 "
+    + "--period=2.50001744 --period-uncertainty=0.00000451 --secondary-phase=0.4"
+  rows = [
+    "2,2450250.503,numbered,100,primary,0.001202,0.001185,",
+    "3,2450500.501,numbered,200,primary,-0.002542,0.001271,",
+    "4,2450750.508,numbered,300,primary,0.002714,0.001494,",
+    "5,2451001.506,numbered,400,secondary,-0.001037,0.001806,",
+  ]
+  expect_refined("--refine", input, "4 of 4 minima; scatter 2.03", ephemeris, rows)
+}
+
+test "a bad timing loses its number, and its weight" with scenarios {
+  input = file_of([
+    "2450250.503,0.001",
+    "2450500.506,0.001",
+    "2449750.497,0.001",
+    "2449500.494,0.001",
+    "2450750.496,0.002",
+  ])
+  ephemeris = "--reference-cycle=0 --reference=2450000.5 --reference-uncertainty=0.000312 "
+    + "--period=2.50002981 --period-uncertainty=0.00000315 --secondary-phase=0.4"
+  rows = [
+    "2,2450250.503,numbered,100,primary,0.000019,0.001094,",
+    "3,2450500.506,numbered,200,primary,0.000038,0.001222,",
+    "4,2449750.497,numbered,-100,primary,-0.000019,0.001094,",
+    "5,2449500.494,numbered,-200,primary,-0.000038,0.001222,",
+    "6,2450750.496,no-fit,,,,,nearest: primary in cycle 300; residual -0.012943 +/- 0.002234",
+  ]
+  expect_refined("--refine", input, "4 of 5 minima; scatter 0.37", ephemeris, rows)
+}
+
+test "a tie for the new reference cycle goes to the later" with scenarios {
+  input = file_of(["2450003,0.0004"])
+  ephemeris = "--reference-cycle=-6 --reference=2450003 --reference-uncertainty=0.000284 "
+    + "--period=2.5 --period-uncertainty=0.0000399 --secondary-phase=0.4"
+  rows = ["2,2450003,numbered,-6,primary,0.000000,0.000491,"]
+  expect_refined(
+    "--refine --reference-cycle -7",
+    input,
+    "1 of 1 minima; scatter 0.00",
+    ephemeris,
+    rows,
+  )
+}
+
+test "--places doesn't round the refined ephemeris or the scatter" with scenarios {
+  ephemeris = "--reference-cycle=1 --reference=2450003 --reference-uncertainty=0.000284 "
+    + "--period=2.5 --period-uncertainty=0.0000399 --secondary-phase=0.4"
+  with_tool(() => {
+    outcome = run_command("{readme_star} --refine --places 0", input: file_of(["2450003,0.0004"]))
+    expect outcome.stdout
+      == "# refined from 1 of 1 minima; scatter 0.00\n# {ephemeris}\n"
+        + printed(["2,2450003,numbered,1,primary,0,0,"]).stdout
+  })
+}
+
+fn expect_unrefined(options: Str, rows: [Str], reason: Str) {
+  with_tool(() => {
+    expect run_command("{readme_star} --refine {options}", input: file_of(rows))
+      == CommandResult { exit_code: 4, stderr: "eclipses: can't refine: {reason}\n" }
+  })
+}
+
+test "refining needs a minimum that's numbered" with scenarios {
+  rows = ["2450026.1,0.001", "2425001.0,0.01"]
+  expect_unrefined("", rows[..each(2, 0)], "the given ephemeris numbers no minimum")
+}
+
+test "refining gives up on a minimum that loses and regains its number by turns" with scenarios {
+  rows = ["2445000.603,0.005", "2450500.51,0.005", "2450250.504,0.001"]
+  expect_unrefined("", rows, "the numbering doesn't settle in 100 fits")
+}
+
+test "refining never prints a value that its option would refuse" with scenarios {
+  reason = "the fitted reference cycle has more than 30 digits on one side of the point"
+  expect_unrefined("--reference-cycle {"9".repeat(30)}", ["2450003,0.0001"], reason)
+}
+
+test "an uncertainty of 0 is a bad row only with --refine" with scenarios {
+  input = file_of(["2450003,0.001", "2450026.1,0", "x,0.001"])
+  with_tool(() => {
+    expect run_command("{readme_star} --refine", input: input) == CommandResult {
+      exit_code: 1,
+      stderr: "eclipses: line 3: the uncertainty must be above 0 with --refine\n",
+    }
+
+    expect run_command(readme_star, input: input)
+      == CommandResult { exit_code: 1, stderr: "eclipses: line 4: the time {Number.misfit}\n" }
+  })
+}
+
+test "with --refine it's a bad option too, whatever the file holds" with scenarios {
+  (name, value) = each(("--reference-uncertainty", "0.0004"), ("--period-uncertainty", "0.00004"))
+  arguments = readme_star.replace("{name} {value}", "{name} 0")
+  input = file_of([each("2450003,0.001", "x,0.001")])
+  with_tool(() => {
+    expect run_command("{arguments} --refine", input: input) == CommandResult {
+      exit_code: 2,
+      stderr: "eclipses: {name}: must be above 0 with --refine (see --help)\n",
+    }
+  })
+}
+
 test "a missing file is reported" with scenarios {
   with_tool(() => {
     expect run_command("{star()} x")

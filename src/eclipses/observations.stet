@@ -16,8 +16,9 @@ const dialect = csv.Options {
 
 // The header has to name the columns `time` and `uncertainty`, and any others are ignored. So are
 // blank lines, rows of empty cells and comments. A cell never holds an LF or a CR, since two ditto
-// marks (") would pass for one that does, and swallow the rows between them.
-pub fn parse(input: [u8]) -> List<Observation> {
+// marks (") would pass for one that does, and swallow the rows between them. Minima that
+// `are_weighed` can't have an uncertainty of 0.
+pub fn parse(input: [u8], are_weighed: Bool = false) -> List<Observation> {
   // No line is read as the rest of the row above it.
   claim before csv.LineReader.add_line(reader, _) { not reader.is_mid_row() }
 
@@ -40,7 +41,7 @@ pub fn parse(input: [u8]) -> List<Observation> {
     }
 
     if step is :row and not rows.row.all(cell => cell.is_blank()) {
-      observations.push(read_row(rows))
+      observations.push(read_row(rows, are_weighed))
     }
   }
 
@@ -96,10 +97,14 @@ fn column(rows: csv.LineReader, name: Str) -> Int {
     else panic("there's one")
 }
 
-fn read_row(rows: csv.LineReader) -> Observation {
+fn read_row(rows: csv.LineReader, is_weighed: Bool) -> Observation {
   time = read_number(rows, "time")
   uncertainty = Uncertainty.of(read_number(rows, "uncertainty"))
     else fail bad_row(rows, "the uncertainty can't be negative")
+  if is_weighed and not uncertainty.is_positive() {
+    fail bad_row(rows, "the uncertainty must be above 0 with --refine")
+  }
+
   Observation { line: rows.line, minimum: Minimum { time, uncertainty } }
 }
 

@@ -1,9 +1,20 @@
 // Writes verdicts as CSV. The numeric columns only ever describe an eclipse that fits.
 import csv
-import eclipses { Ephemeris, Places, Positive, Timing, classify }
+import eclipses { Ephemeris, Places, Positive, Refinement, Timing, classify }
 import ./observations { Observation }
 
 pub const header = "line,time,status,cycle,type,residual,uncertainty,note\n"
+
+// Returns the two lines above a refined report. The second has the options that give it again.
+pub fn preamble(refined: Refinement, minimum_count: Size) -> Text {
+  ephemeris = refined.ephemeris
+  "# refined from {refined.numbered_count} of {minimum_count} minima; "
+    + "scatter {refined.scatter.to_fixed(2)}\n"
+    + "# --reference-cycle={ephemeris.reference_cycle} --reference={ephemeris.reference} "
+    + "--reference-uncertainty={ephemeris.reference_uncertainty} --period={ephemeris.period} "
+    + "--period-uncertainty={ephemeris.period_uncertainty} "
+    + "--secondary-phase={ephemeris.secondary_phase}\n"
+}
 
 pub data Report {
   ephemeris: Ephemeris,
