@@ -43,3 +43,44 @@ primary -10000 0.60
 secondary -10000 -0.40
 nearest secondary
 END
+
+cat > src/main.stet <<'END'
+import astro/eclipses { Ephemeris, Minimum, Number, RefineError, refine }
+import big { Integer }
+
+fn exact(text: Str) -> Number { Number.read(text) else panic("that isn't a number") }
+
+fn describe(error: RefineError) -> Text {
+  match error {
+    :zero_uncertainty(parameter) | :too_many_digits(parameter) => parameter.name
+    :exact_minimum(index) => "minimum {index}"
+    :nothing_numbered(_) | :unsettled | :period_not_positive => "{error}"
+  }
+}
+
+fn main() {
+  star = Ephemeris {
+    reference: exact("2450000.5"),
+    reference_uncertainty: exact("0.0004"),
+    period: exact("2.5"),
+    period_uncertainty: exact("4e-5"),
+    secondary_phase: exact("0.4"),
+    reference_cycle: Integer.from_int(-7),
+  }
+  for error in ["0.0004", "0", "9"] {
+    minimum = Minimum { time: exact("2450003"), uncertainty: exact(error) }
+    refined = refine(star, [minimum], Number.of(3)) catch e {
+      Console.print(describe(e))
+      continue
+    }
+
+    Console.print("{refined.ephemeris.reference_cycle} {refined.numbered_count} {refined.scatter}")
+  }
+}
+END
+stet run src/main.stet > out
+diff - out <<'END'
+-6 1 0
+minimum 0
+can't refine: the given ephemeris numbers no minimum
+END

@@ -57,3 +57,17 @@ for line_break in '\n' '\r'; do
   [ ! -s out ]
   [ "$(cat complaint)" = 'eclipses: line 2: a quoted cell must end on its own line' ]
 done
+
+# 10,000 minima, each with its own 15-digit uncertainty, of a star whose period is 2.500029. Most
+# are ambiguous at first, and none is off by more than its uncertainty.
+awk 'BEGIN {
+  print "time,uncertainty"
+  for (i = 0; i < 10000; i++)
+    printf "%.6f,0.001%07d%07d\n", 2450000.5 + 2.500029 * 20 * (1000 - i) + (i % 3 - 1) / 1000, i * 997, i * 991 + 1
+}' > archive.csv
+eclipses --refine archive.csv > out
+head -n 1 out | grep -q '^# refined from 10000 of 10000 minima; '
+awk -F, 'NR > 3 && $3 == "numbered" && $4 == 20 * (1004 - NR) { right++ }
+  END { exit !(right == 10000 && NR == 10003) }' out
+tail -n +3 out > expected
+"$PROGRAM" $(sed -n '2s/^# //p' out) archive.csv | cmp - expected
