@@ -192,6 +192,7 @@ pub proof fn more_doubt_keeps_every_candidate(
   eclipse: Eclipse,
 ) {
   require wider_ephemeris.reference == ephemeris.reference,
+    wider_ephemeris.reference_cycle == ephemeris.reference_cycle,
     wider_ephemeris.period == ephemeris.period
   require wider_ephemeris.secondary_phase == ephemeris.secondary_phase,
     wider_minimum.time == minimum.time

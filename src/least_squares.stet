@@ -1,7 +1,8 @@
 // Fits a line of time against position by weighted least squares. Only the weights are rounded,
 // each by itself, so the sums are exact and the order of the measurements can't matter.
 import big { Integer }
-import ./ephemeris { Positive }
+import ./ephemeris { Positive, one, squared }
+import ./misfit { Totals, Trial, predicted, term_of, totals_of, weight_of }
 import ./number { Number, scale }
 import ./quadratic { floor_div }
 import ./rounding { Estimate, Ratio }
@@ -31,7 +32,43 @@ data Sums {
   value_value: Integer = Integer.from_int(0),
 }
 
+spec fn Sums.totals(self) -> Totals {
+  Totals {
+    level_level: @level_level.value(),
+    level_run: @level_run.value(),
+    run_run: @run_run.value(),
+    level_value: @level_value.value(),
+    run_value: @run_value.value(),
+    value_value: @value_value.value(),
+  }
+}
+
+fn Sums.of(measurements: [Measurement], weight_scale: Integer) -> Sums {
+  proved require weight_scale.value() > 0
+  claim result.totals() == totals_of(measurements, weight_scale.value())
+
+  var sums = Sums {}
+  for at, measurement in measurements {
+    invariant sums.totals() == totals_of(measurements[..at], weight_scale.value())
+
+    uncertainty = measurement.uncertainty.units
+    weight = floor_div(weight_scale, uncertainty.mul(uncertainty))
+    prove weight.value() == weight_of(measurement, weight_scale.value())
+    proof misfit.one_more(measurements, weight_scale.value(), at)
+    sums = sums.plus(measurement, weight)
+  }
+
+  sums
+}
+
 fn Sums.plus(self, measurement: Measurement, weight: Integer) -> Sums {
+  claim result.totals() == @totals().plus(
+    weight.value(),
+    term_of(measurement, :level),
+    term_of(measurement, :run),
+    term_of(measurement, :value),
+  )
+
   level = measurement.quantity.level()
   run = measurement.quantity.run()
   value = measurement.value.units
@@ -56,39 +93,77 @@ fn Sums.slope(self) -> Integer {
 
 // Each weight is `weight_scale` / uncertainty², rounded down.
 pub type Line { sums: Sums, weight_scale: Integer }
+  claim @weight_scale.value() > 0 and @sums.totals().level_level > 0
+  claim @sums.totals().determinant() > 0 and @sums.totals().leftover() >= 0
 
 // Returns none unless the measurements fix a line, as a time and a period do, or two positions.
 pub fn Line.fit(measurements: [Measurement]) -> Line? {
-  weight_scale = weight_scale_for(measurements)
-  var sums = Sums {}
-  for measurement in measurements {
-    uncertainty = measurement.uncertainty.units
-    sums = sums.plus(measurement, floor_div(weight_scale, uncertainty.mul(uncertainty)))
+  claim if result is some(line) {
+    line.sums.totals() == totals_of(measurements, line.weight_scale.value())
+      and every measured in measurements {
+        weight_of(measured, line.weight_scale.value()) >= squared(one())
+      }
   }
 
+  claim if measurements.any(measured => measured.quantity is :period)
+      and measurements.any(measured => measured.quantity is :time_at(_)) {
+    result is not none
+  }
+
+  weight_scale = weight_scale_for(measurements)
+  sums = Sums.of(measurements, weight_scale)
+  proof misfit.solution_is_sound(measurements, weight_scale.value(), sums.totals())
+  proof misfit.time_and_period_fix_a_line(measurements, weight_scale.value(), sums.totals())
   if sums.determinant().sign() > 0 { Line { sums, weight_scale } } else { none }
 }
 
 // Makes the least weight 10^60, so that every weight has over 60 significant digits.
 fn weight_scale_for(measurements: [Measurement]) -> Integer {
+  claim result.value() > 0
+  claim every measured in measurements { weight_of(measured, result.value()) >= squared(one()) }
+
+  root = greatest_uncertainty(measurements).mul(scale())
+  weight_scale = root.mul(root)
+  prove every measured in measurements {
+    weight_of(measured, weight_scale.value()) >= squared(one())
+  } by {
+    misfit.weight_is_large(measured, root.value())
+  }
+
+  weight_scale
+}
+
+fn greatest_uncertainty(measurements: [Measurement]) -> Integer {
+  claim result.value() > 0
+  claim every measured in measurements { measured.uncertainty.units.value() <= result.value() }
+  claim result.value() == 1 or any measured in measurements { measured.uncertainty.units == result }
+
   var greatest = Integer.from_int(1)
   for measurement in measurements {
     uncertainty = measurement.uncertainty.units
     if uncertainty.compare(greatest) > 0 { greatest = uncertainty }
   }
 
-  greatest.mul(scale()).mul(greatest.mul(scale()))
+  greatest
 }
 
 // Returns the whole number that's nearest to the weighted mean position of the times, and the later
 // one in a tie.
 pub fn Line.middle_cycle(self) -> Integer {
+  claim (2 * result.value() - 1) * one() * @sums.totals().level_level
+    <= 2 * @sums.totals().level_run
+    < (2 * result.value() + 1) * one() * @sums.totals().level_level
+
   cycle = @sums.level_level.mul(scale())
   floor_div(@sums.level_run.mul_int(2).add(cycle), cycle.mul_int(2))
 }
 
 // Returns the line's value for a quantity, and the square of its standard error.
 pub fn Line.estimate(self, quantity: Quantity) -> Estimate {
+  spec best = @sums.totals().solution()
+  claim result.value.numerator.value() == predicted(quantity, best.intercept, best.slope)
+    and result.value.denominator.value() == best.divisor
+
   (level, run) = (quantity.level(), quantity.run())
   value = @sums.intercept().mul(level).add(@sums.slope().mul(run))
   spread = @sums.run_run
@@ -97,6 +172,7 @@ pub fn Line.estimate(self, quantity: Quantity) -> Estimate {
     .sub(@sums.level_run.mul(level).mul(run).mul_int(2))
     .add(@sums.level_level.mul(run).mul(run))
   denominator = @sums.determinant()
+  proof misfit.form_is_never_negative(@sums.totals(), -run.value(), level.value())
   Estimate {
     value: Ratio { numerator: value, denominator },
     variance: Ratio { numerator: spread.mul(@weight_scale), denominator },
@@ -105,10 +181,44 @@ pub fn Line.estimate(self, quantity: Quantity) -> Estimate {
 
 // The sum of (residual / uncertainty)² over all of the measurements.
 pub fn Line.chi_squared(self) -> Ratio {
+  claim result.numerator.value() == @sums.totals().leftover() and result.numerator.value() >= 0
+  claim result.denominator.value() == @sums.totals().determinant() * @weight_scale.value()
+
   determinant = @sums.determinant()
   explained = @sums.intercept().mul(@sums.level_value).add(@sums.slope().mul(@sums.run_value))
   Ratio {
     numerator: @sums.value_value.mul(determinant).sub(explained),
     denominator: determinant.mul(@weight_scale),
   }
+}
+
+// No line has a smaller weighted sum of squared residuals than the one that's fitted.
+pub proof fn no_line_fits_better(measurements: [Measurement], other: Trial) {
+  claim if Line.fit(measurements) is some(line) {
+    best = line.sums.totals().solution()
+    best.misfit(measurements, line.weight_scale.value()) * squared(other.divisor)
+      <= other.misfit(measurements, line.weight_scale.value()) * squared(best.divisor)
+  }
+
+  if Line.fit(measurements) is some(line) {
+    misfit.solution_is_least(measurements, line.weight_scale.value(), line.sums.totals(), other)
+  }
+}
+
+pub proof fn order_is_ignored(a: [Measurement], b: [Measurement]) {
+  require is_permutation(a, b)
+  claim Line.fit(a) == Line.fit(b)
+
+  greatest_uncertainty(a).equals_by_value(greatest_uncertainty(b))
+  spec weight_scale = weight_scale_for(a)
+  prove weight_scale_for(b) == weight_scale
+  misfit.totals_ignore_order(a, b, weight_scale.value())
+  spec first = Sums.of(a, weight_scale)
+  spec second = Sums.of(b, weight_scale)
+  first.level_level.equals_by_value(second.level_level)
+  first.level_run.equals_by_value(second.level_run)
+  first.run_run.equals_by_value(second.run_run)
+  first.level_value.equals_by_value(second.level_value)
+  first.run_value.equals_by_value(second.run_value)
+  first.value_value.equals_by_value(second.value_value)
 }
