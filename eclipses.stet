@@ -7,7 +7,7 @@ import ./src/candidates { fits, loses_count }
 import ./src/cycles
 import ./src/ephemeris
 import ./src/number
-import ./src/refinement { Numbered, check_weighable, fit, max_fits }
+import ./src/refinement { Numbered, check_weighable, fit, is_quotable, is_weighable, max_fits }
 
 // The types that callers use. Each is described where it's defined.
 pub type Number = number.Number
@@ -94,10 +94,28 @@ pub fn classify(ephemeris: Ephemeris, minimum: Minimum, multiple: Positive) -> V
 // fit numbers just the minima that it was made from. `classify` gives the verdicts by the result.
 pub fn refine(given: Ephemeris, minima: [Minimum], multiple: Positive) -> Refinement
     fails refinement.RefineError {
+  claim terminates
+  claim never panics except [quadratic.floor_sqrt, "deep recursion"]
+
+  // It's the fit of the given ephemeris and just the minima that the result itself numbers.
+  claim if succeeds {
+    fit(given, numbered(result.ephemeris, minima, multiple)) == result
+  }
+
+  claim if succeeds {
+    is_quotable(result.ephemeris) and result.ephemeris.secondary_phase == given.secondary_phase
+  }
+
+  claim (fails :zero_uncertainty(_) or fails :exact_minimum(_))
+    == (not is_weighable(given) or any minimum in minima { minimum.uncertainty.units.value() == 0 })
+
   check_weighable(given, minima)
   var rows = numbered(given, minima, multiple)
   if rows.is_empty() { fail RefineError.nothing_numbered(0) }
   for earlier_fits in 0..max_fits {
+    invariant rows.size > 0
+    invariant every row in rows { row.minimum.uncertainty.units.value() > 0 }
+
     // An earlier fit is no measurement, so each one starts from the given ephemeris.
     fitted = fit(given, rows)
     renumbered = numbered(fitted.ephemeris, minima, multiple)
@@ -110,6 +128,20 @@ pub fn refine(given: Ephemeris, minima: [Minimum], multiple: Positive) -> Refine
 }
 
 fn numbered(ephemeris: Ephemeris, minima: [Minimum], multiple: Positive) -> List<Numbered> {
+  claim result.size
+    == minima.count(minimum => classify(ephemeris, minimum, multiple) is :numbered(_))
+  claim every row in result {
+    minima.has(row.minimum)
+      and classify(ephemeris, row.minimum, multiple) is :numbered(timing)
+      and timing.eclipse == row.eclipse
+  }
+
+  claim every minimum in minima {
+    if classify(ephemeris, minimum, multiple) is :numbered(timing) {
+      result.has(Numbered { minimum, eclipse: timing.eclipse })
+    }
+  }
+
   minima.filter_map(minimum => {
     :numbered(timing) = classify(ephemeris, minimum, multiple) else return none
     Numbered { minimum, eclipse: timing.eclipse }

@@ -172,7 +172,9 @@ pub fn Line.estimate(self, quantity: Quantity) -> Estimate {
     .sub(@sums.level_run.mul(level).mul(run).mul_int(2))
     .add(@sums.level_level.mul(run).mul(run))
   denominator = @sums.determinant()
+  prove spread.value() == @sums.totals().form(-run.value(), level.value())
   proof misfit.form_is_never_negative(@sums.totals(), -run.value(), level.value())
+  prove spread.value() * @weight_scale.value() >= 0
   Estimate {
     value: Ratio { numerator: value, denominator },
     variance: Ratio { numerator: spread.mul(@weight_scale), denominator },

@@ -1,8 +1,8 @@
 // Makes a new ephemeris from the given one and the minima that are numbered.
 import big { Integer }
-import ./ephemeris { Eclipse, Ephemeris, Minimum, Positive }
+import ./ephemeris { Eclipse, Ephemeris, Minimum, Positive, one }
 import ./least_squares { Line, Measurement }
-import ./number { Number, scale }
+import ./number { Number, is_within_limit, scale }
 import ./rounding { Estimate, Ratio }
 
 // How many fits may be made before refining gives up.
@@ -48,8 +48,25 @@ pub RefineError is Shown {
 
 pub data Numbered { minimum: Minimum, eclipse: Eclipse }
 
+pub spec fn is_weighable(ephemeris: Ephemeris) -> Bool {
+  ephemeris.reference_uncertainty.units.value() > 0
+    and ephemeris.period_uncertainty.units.value() > 0
+}
+
+// Whether each value that a fit gives has at most 30 digits before the point.
+pub spec fn is_quotable(ephemeris: Ephemeris) -> Bool {
+  is_within_limit(ephemeris.reference_cycle.value() * one())
+    and is_within_limit(ephemeris.reference.units.value())
+    and is_within_limit(ephemeris.reference_uncertainty.units.value())
+    and is_within_limit(ephemeris.period.units.value())
+    and is_within_limit(ephemeris.period_uncertainty.units.value())
+}
+
 // Fails unless every uncertainty is above 0, whether or not its minimum would be numbered.
 pub fn check_weighable(given: Ephemeris, minima: [Minimum]) {
+  claim succeeds
+    == (is_weighable(given) and every minimum in minima { minimum.uncertainty.units.value() > 0 })
+
   if not given.reference_uncertainty.is_positive() {
     fail RefineError.zero_uncertainty(:reference_uncertainty)
   }
@@ -63,8 +80,18 @@ pub fn check_weighable(given: Ephemeris, minima: [Minimum]) {
   }
 }
 
-// Makes one fit. There has to be a row, and every uncertainty has to be above 0.
+// Makes one fit.
 pub fn fit(given: Ephemeris, rows: [Numbered]) -> Refinement {
+  proved require rows.size > 0, is_weighable(given)
+  proved require every row in rows { row.minimum.uncertainty.units.value() > 0 }
+  claim succeeds or fails :too_many_digits(_) or fails :period_not_positive
+  claim if succeeds {
+    is_quotable(result.ephemeris)
+      and is_weighable(result.ephemeris)
+      and result.ephemeris.secondary_phase == given.secondary_phase
+      and result.numbered_count == rows.size
+  }
+
   line = Line.fit(measurements(given, rows)) else panic("a time and a period fix a line")
   reference_cycle = line.middle_cycle()
   position = Number { units: reference_cycle.mul(scale()) }
@@ -95,6 +122,26 @@ pub fn fit(given: Ephemeris, rows: [Numbered]) -> Refinement {
 }
 
 fn measurements(given: Ephemeris, rows: [Numbered]) -> List<Measurement> {
+  proved require is_weighable(given)
+  proved require every row in rows { row.minimum.uncertainty.units.value() > 0 }
+  claim result.size == rows.size + 2
+  claim every at, row in rows {
+    result[at].quantity is :time_at(position)
+      and position.units.value()
+        == given.reference_cycle.value() * one()
+          + given.distance(row.eclipse.cycle.value(), row.eclipse.kind)
+      and result[at].value == row.minimum.time
+      and result[at].uncertainty == row.minimum.uncertainty
+  }
+
+  claim result[rows.size].quantity is :time_at(position)
+    and position.units.value() == given.reference_cycle.value() * one()
+    and result[rows.size].value == given.reference
+    and result[rows.size].uncertainty == given.reference_uncertainty
+  claim result[rows.size + 1].quantity is :period
+    and result[rows.size + 1].value == given.period
+    and result[rows.size + 1].uncertainty == given.period_uncertainty
+
   reference = Minimum { time: given.reference, uncertainty: given.reference_uncertainty }
   var all = rows.map(row => measurement(given, row))
   all.push(measurement(given, Numbered {

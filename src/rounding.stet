@@ -4,7 +4,8 @@ import ./ephemeris { Positive, squared }
 import ./number { Number, is_nearest_even, is_within_limit }
 import ./quadratic { floor_div, floor_sqrt }
 
-pub data Ratio { numerator: Integer, denominator: Integer } where denominator.sign() > 0
+pub data Ratio { numerator: Integer, denominator: Integer }
+  where denominator.compare(Integer.from_int(0)) > 0
 
 pub fn Ratio.whole(n: Integer) -> Ratio { Ratio { numerator: n, denominator: Integer.from_int(1) } }
 
@@ -45,7 +46,8 @@ pub fn Ratio.nearest_root(self) -> Integer {
 }
 
 // A value in a Number's units, and the square of its uncertainty.
-pub data Estimate { value: Ratio, variance: Ratio } where not variance.numerator.negative
+pub data Estimate { value: Ratio, variance: Ratio }
+  where variance.numerator.compare(Integer.from_int(0)) >= 0
 
 // Rounding is done in ticks, which are three places finer than a Number's units. That's enough to
 // tell an uncertainty that rounds to 1.00 units from one of 0.999, which no Number holds.
