@@ -49,6 +49,7 @@ fn Sums.of(measurements: [Measurement], weight_scale: Integer) -> Sums {
 
   var sums = Sums {}
   for at, measurement in measurements {
+    // The sums are those of the measurements so far.
     invariant sums.totals() == totals_of(measurements[..at], weight_scale.value())
 
     uncertainty = measurement.uncertainty.units
@@ -174,7 +175,6 @@ pub fn Line.estimate(self, quantity: Quantity) -> Estimate {
   denominator = @sums.determinant()
   prove spread.value() == @sums.totals().form(-run.value(), level.value())
   proof misfit.form_is_never_negative(@sums.totals(), -run.value(), level.value())
-  prove spread.value() * @weight_scale.value() >= 0
   Estimate {
     value: Ratio { numerator: value, denominator },
     variance: Ratio { numerator: spread.mul(@weight_scale), denominator },

@@ -132,14 +132,6 @@ internal proof fn one_more(measurements: [Measurement], weight_scale: Int, at: I
       term_of(next, :run),
       term_of(next, :value),
     )
-
-  prove every a: Term {
-    every b: Term {
-      total(measurements[..at + 1], weight_scale, a, b)
-        == total(measurements[..at], weight_scale, a, b)
-          + weight_of(next, weight_scale) * term_of(next, a) * term_of(next, b)
-    }
-  }
 }
 
 internal proof fn totals_ignore_order(
@@ -149,18 +141,6 @@ internal proof fn totals_ignore_order(
 ) {
   require is_permutation(first, second)
   claim totals_of(first, weight_scale) == totals_of(second, weight_scale)
-
-  prove every a: Term {
-    every b: Term {
-      total(first, weight_scale, a, b) == total(second, weight_scale, a, b)
-    }
-  } by {
-    permutation_sum(
-      first,
-      second,
-      measured => weight_of(measured, weight_scale) * term_of(measured, a) * term_of(measured, b),
-    )
-  }
 }
 
 proof fn one_more_square(
@@ -186,7 +166,6 @@ proof fn expand(measurements: [Measurement], weight_scale: Int, trial: Trial) {
     spec last = measurements[at]
     expand(measurements[..at], weight_scale, trial)
     one_more(measurements, weight_scale, at)
-    prove totals_of(measurements[..at + 1], weight_scale) == totals_of(measurements, weight_scale)
     one_more_square(
       totals_of(measurements[..at], weight_scale),
       trial,
@@ -199,9 +178,6 @@ proof fn expand(measurements: [Measurement], weight_scale: Int, trial: Trial) {
       == term_of(last, :value) * trial.divisor
         - trial.intercept * term_of(last, :level)
         - trial.slope * term_of(last, :run)
-    prove trial.misfit(measurements, weight_scale)
-      == trial.misfit(measurements[..at], weight_scale)
-        + weight_of(last, weight_scale) * squared(trial.residual(last))
   }
 }
 
@@ -225,8 +201,6 @@ proof fn one_residual_counts(
     measured => weight_of(measured, weight_scale) * squared(trial.residual(measured)),
   )
   never_negative(measurements.without(at), weight_scale, trial)
-  prove weight_of(measurements[at], weight_scale) * squared(trial.residual(measurements[at])) > 0
-  prove trial.misfit(measurements, weight_scale) > 0
   expand(measurements, weight_scale, trial)
 }
 
@@ -257,6 +231,8 @@ internal proof fn solution_is_sound(
   claim if totals.determinant() > 0 { totals.level_level > 0 and totals.leftover() >= 0 }
 
   identities(totals)
+
+  // `level_level` is one line's misfit, and the leftover is a share of another's.
   spec flat = Trial { intercept: 1, slope: 0, divisor: 0 }
   expand(measurements, weight_scale, flat)
   never_negative(measurements, weight_scale, flat)
@@ -324,6 +300,7 @@ internal proof fn solution_is_least(
   claim best.misfit(measurements, weight_scale) * squared(other.divisor)
     <= other.misfit(measurements, weight_scale) * squared(best.divisor)
 
+  // Both misfits are written in terms of the totals, which leaves only algebra.
   expand(measurements, weight_scale, best)
   expand(measurements, weight_scale, other)
   complete_the_square(totals, other)

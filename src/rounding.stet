@@ -157,9 +157,6 @@ proof fn count_has_three_digits(estimate: Estimate, step: Int, count: Int) {
 
   claim count <= 999 and (step == 1 or count >= 100)
 
-  prove denominator > 0
   prove 4 * numerator < squared(1999) * denominator
-  prove if count >= 1000 { squared(2 * count - 1) >= squared(1999) }
-  prove if step > 1 { 400 * numerator >= squared(1999) * denominator }
   prove if count < 100 { squared(2 * count + 1) <= squared(199) }
 }
