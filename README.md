@@ -1,7 +1,8 @@
 # Eclipse cycle numbering
 
 A Stet library, with a small command, that numbers the observed minima of an eclipsing pair of stars,
-measures how early or late each came, and marks those that can't be numbered with confidence.
+measures how early or late each came, and marks those that can't be numbered with confidence. It can
+also refine the ephemeris from the minima that it numbers.
 
 ## The rule
 A cycle begins with its primary eclipse. The one at the reference time is the reference cycle's, which
@@ -61,7 +62,44 @@ prints:
 - Each candidate gets a row. If there are more than `--max-listed` (20), one row gives them all as
   ranges, as in `candidates: primary in cycles 91 to 111; secondary in cycles 91 to 110`.
 - It exits with 0 whatever the verdicts are, 1 for a bad row or header, 2 for a bad option or a file
-  that it can't read, 3 if output was lost, and 141 if its reader closed the pipe.
+  that it can't read, 3 if output was lost, 4 if it can't refine, and 141 if its reader closed the pipe.
+
+## Refining
+With `--refine`, the command fits a new ephemeris to the minima that are numbered, and judges them all
+afresh by that, so a minimum may gain, lose or change its number. It repeats until a fit numbers just
+the minima that it was made from, as the same eclipses.
+
+**The fit assumes a constant period.** If the star's period changes, the refined uncertainties don't
+allow for that, and a distant minimum may get the wrong number. **It also counts twice any minima that
+your ephemeris came from,** if they're in the file, which makes the uncertainties too small.
+
+Replace the last row of minima.csv with `2425000.21,0.01` and `2350000.34,0.02`, and add `--refine` to
+the command above. It prints:
+
+    # refined from 4 of 5 minima; scatter 0.42
+    # --reference-cycle=-17 --reference=2449957.99955 --reference-uncertainty=0.000365 --period=2.500028995 --period-uncertainty=0.000000447 --secondary-phase=0.4
+    line,time,status,cycle,type,residual,uncertainty,note
+    2,2450250.503,numbered,100,primary,0.000058,0.001066,
+    3,2449751.498,numbered,-100,secondary,0.000845,0.002033,
+    4,2450026.1,no-fit,,,,,nearest: secondary in cycle 10; residual -0.400344 +/- 0.001065
+    5,2425000.21,numbered,-10000,primary,-0.000093,0.010957,
+    6,2350000.34,numbered,-40000,secondary,-0.000255,0.026824,
+
+The options on the second line give the same report without `--refine`, if you keep any `-k`,
+`--places` or `--max-listed`.
+
+- The fit is a least-squares line of time against position. Its measurements are each numbered row,
+  repeats included, and the reference time and the period that you gave. Each weighs 1/uncertainty².
+- The new reference cycle is the whole number nearest the weighted mean position of those rows and
+  your reference time, and the later one in a tie. The phase stays.
+- The scatter is sqrt(chi-squared / number of numbered rows). The new uncertainties are the standard
+  errors of the line's time at that cycle and of its slope, multiplied by the scatter if it's above 1.
+  They're then taken as independent.
+- Each uncertainty is rounded to three significant digits, and its value to the place of the third,
+  half to even. Minima are judged by the rounded values.
+- An uncertainty of 0 can't be weighed, so it's a bad option or a bad row.
+- It prints nothing, says "can't refine" and why, and exits with 4 if an ephemeris along the way numbers
+  nothing, if 100 fits don't settle, or if a fit gives a value that its option would refuse.
 
 ## The library
 Add it to your project with `stet add DIR astro/eclipses`, where DIR is this folder, and call
@@ -94,6 +132,19 @@ of them. A value that's out of range, such as a negative uncertainty, panics whe
 record, so check outside input with `Uncertainty.of`, `Positive.of` and `Phase.of`, which return none.
 An `Ephemeris` may also be given a `reference_cycle`, which is a `big.Integer`.
 
+`refine(star, minima, multiple)` returns a `Refinement`, which has the new `ephemeris`, the
+`numbered_count` and the `scatter`. Pass that ephemeris to `classify` for the verdicts. It fails with a
+`RefineError`, which prints as a message and is one of these:
+
+| Case | Meaning |
+|-|-|
+| `:zero_uncertainty(parameter)` | That uncertainty of the given ephemeris is 0. |
+| `:exact_minimum(index)` | The minimum at that index has an uncertainty of 0. |
+| `:nothing_numbered(fits)` | Nothing is numbered after that many fits, which may be 0. |
+| `:unsettled` | 100 fits didn't settle. |
+| `:too_many_digits(parameter)` | A fit gave that value more than 30 digits on a side of the point. |
+| `:period_not_positive` | A fit gave a period of 0 or less, once it was rounded. |
+
 ## What's proved
 **Verdicts,** for every ephemeris, minimum and multiple:
 - `classify` returns, unless memory or the stack runs out, or the check on the square root fails.
@@ -112,6 +163,17 @@ An `Ephemeris` may also be given a `reference_cycle`, which is a `big.Integer`.
 - Raising an uncertainty or the multiple never rules an eclipse out, and a minimum at exactly a
   predicted time always fits that eclipse.
 
+**Refining,** for every ephemeris, list of minima and multiple:
+- `refine` returns or fails, with the same exceptions as `classify`. It fails for an uncertainty of 0
+  just when there is one.
+- A refined ephemeris is the fit of the given reference time and period, and of exactly the minima that
+  `classify` numbers by it, each at its eclipse's position. No other minimum has any weight in it.
+- Its phase is the given one, and the values that were fitted are within the 30 digits.
+- No line has a smaller weighted sum of squared residuals than the one that's fitted, by weights that
+  are right to 60 digits. The order of its measurements doesn't change that line.
+- The functions that round give an uncertainty three significant digits, and its value as many places,
+  each to the nearest and half to even.
+
 **Numbers,** by the definition of a written number in src/numeral.stet:
 - `Number.read` gives exactly the value that's written, or none. It accepts just the numbers that need
   at most 30 digits on each side of the point, as long as any exponent fits in 32 bits.
@@ -125,6 +187,10 @@ is checked each time. A wrong one would stop the program.
 **Only tested:**
 - That the square root passes its check and the stack suffices, on inputs out to both ends of the 30
   digits.
+- The rest of refining: the steps from the line to the new reference cycle, time, period, uncertainties
+  and scatter, and that it gives up only when it should.
+- That the order of the rows never changes the outcome of all the fits together, and that the printed
+  ephemeris gives the same report.
 - That `candidates.list` doesn't fill the memory with candidates that are over its limit.
 - How numbers are spelled (no trailing zeros in a time, no sign on zero), and the wording of ranges.
 - The command: its options, its output and its CSV, including that every row gets its own verdict
@@ -132,4 +198,5 @@ is checked each time. A wrong one would stop the program.
   the rest of a quoted cell, and the rule for comments never matches a line with a comma below the
   header.
 
-The tests also compare the verdicts with two searches that try each eclipse in turn.
+The tests also compare the verdicts with two searches that try each eclipse in turn, and refining with
+a model in exact fractions.
