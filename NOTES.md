@@ -1,13 +1,15 @@
 # Notes
 
 ## Open questions
-- If an uncertainty rounds up to a power of ten, as 0.0009996 does to 0.00100, which digit is its
-  third? For now it's the rounded uncertainty's, so the value gets five places and not six.
-- Should "can't refine" be the very first words on standard error? For now they follow `eclipses: `,
-  as every other message does.
+- With `--mark-repeats`, what should become of rows that have the same time but different
+  uncertainties? The ticket keeps the first, but then swapping them could change the verdict and the
+  refined ephemeris, against rule 12. So for now a repeat must have the same uncertainty too, and such
+  rows are each judged and weighed, as they are without the option. To count that time once, either
+  rule 12 has to give way, or the row has to be chosen by something else, such as its uncertainty.
 
 ## What must always hold
-Rules 1 to 6 are about any one ephemeris, given or refined.
+Rules 1 to 6 are about any one ephemeris, given or refined. With `--mark-repeats`, a repeat's verdict
+is a `repeat` row under its own line number, which names the line where that minimum is judged.
 
 1. A minimum gets a number only if that eclipse fits it and no other cycle or type does.
 2. If several eclipses fit, the minimum is marked ambiguous, and its candidates are all of those and
@@ -24,6 +26,9 @@ Rules 1 to 6 are about any one ephemeris, given or refined.
     ambiguous or no-fit minimum has any weight in it.
 11. The same file with the printed ephemeris, and without `--refine`, gives exactly the same report.
 12. The order of the rows never changes the refined ephemeris, or any minimum's verdict.
+13. With `--mark-repeats`, adding an exact copy of a row at the end of the file changes nothing in the
+    output, except that it adds one `repeat` row.
+14. Without `--mark-repeats`, no row is a repeat. The library never treats a minimum as one.
 
 ## Other rules
 - The errors of the reference time and the period that a user gives are independent.
@@ -40,6 +45,9 @@ Rules 1 to 6 are about any one ephemeris, given or refined.
 - If the multiple times the period's uncertainty is as large as the period, endlessly many eclipses
   fit. Every minimum is then ambiguous, and its candidates are ranges with open ends.
 - If nothing fits and a primary and a secondary are equally near, the primary is given as the nearest.
+- With `--mark-repeats`, a row is a repeat if an earlier row has the same time and uncertainty, by
+  value. Its note names the first such row. It has no weight in any fit, is left out of both counts
+  in "refined from 4 of 5 minima", and is still checked like any other row.
 - Each minimum is judged alone, and affects another's verdict only through the fit. Two may get the
   same number, and results keep the input's order.
 - One bad row refuses the whole file, and no results are printed. A row may have up to 1 MiB.
@@ -61,5 +69,8 @@ Rules 1 to 6 are about any one ephemeris, given or refined.
 - The scatter is printed half to even, from its value at 30 places.
 - Refining succeeds if the 100th fit settles. A value that its option would refuse ends it at once,
   even if a later fit might have mended that.
+- An uncertainty's third digit is that of the rounded uncertainty. So 0.0009996 rounds to 0.00100, and
+  its value gets five places.
+- "can't refine" follows the `eclipses: ` prefix on standard error, as every other message does.
 - An uncertainty of 1000 or more rounds its value to tens, or further. A period that rounds to 0 is
   refused, and so is a rounded value or uncertainty with a digit other than 0 past the 30th place.
