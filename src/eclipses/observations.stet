@@ -2,7 +2,11 @@
 import csv
 import eclipses { Minimum, Number, Uncertainty }
 
-pub data Observation { line: Int, minimum: Minimum }
+pub data Observation {
+  line: Int,
+  minimum: Minimum,
+  repeat_of: Int? = none,  // the first line with this minimum, if the row is marked as a repeat
+}
 
 pub data BadInput { line: Int, problem: Text }
 
