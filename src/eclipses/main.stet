@@ -4,6 +4,7 @@ import eclipses { Ephemeris, Number, Phase, Places, Positive, Uncertainty, refin
 import io
 import system
 import ./observations
+import ./repeats
 import ./report { Report }
 
 type Whole = Number where it.to_integer() is not none, "must be a whole number"
@@ -22,6 +23,7 @@ data Options {
   places: Places = 6,                     // decimal places for residuals and uncertainties
   max_listed: Size = 20,                  // give more candidates than this as ranges
   refine: Bool,                           // refit the ephemeris to the minima that it numbers
+  mark_repeats: Bool,                     // count rows with the same time and uncertainty once
 }
   where not refine or reference_uncertainty.is_positive(),
     "--reference-uncertainty: must be above 0 with --refine",
@@ -59,13 +61,15 @@ fn main() -> u8 {
   input = read_input(options.file) catch e { return io.report(2, "eclipses: {e}") }
 
   // All of the input is checked first, so that a bad row can't leave half a report.
-  observed = observations.parse(input, are_weighed: options.refine) catch e {
+  var observed = observations.parse(input, are_weighed: options.refine) catch e {
     return io.report(1, "eclipses: line {e.line}: {system.unquoted_line(e.problem)}")
   }
 
+  if options.mark_repeats { repeats.mark(edit observed) }
+
   var chosen = options.report(), preamble = ""
   if options.refine {
-    minima = observed.map(observation => observation.minimum)
+    minima = repeats.counted(observed)
     refined = refine(chosen.ephemeris, minima, chosen.multiple) catch e {
       return io.report(4, "eclipses: {system.unquoted_line(e.text())}")
     }

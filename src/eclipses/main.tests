@@ -302,6 +302,122 @@ test "with --refine it's a bad option too, whatever the file holds" with scenari
   })
 }
 
+const marking = "{readme_star} --mark-repeats"
+
+fn expect_marked(input: Str, rows: [Str]) {
+  with_tool(() => { expect run_command(marking, input: input) == printed(rows) })
+}
+
+test "a repeat gets one row, which names the first" with scenarios {
+  input = file_of([
+    "2450250.503,0.001",
+    "2449751.498,0.002",
+    "2450250.503,0.001",
+    "2450250.503,0.001",
+  ])
+  expect_marked(input, [
+    "2,2450250.503,numbered,100,primary,0.003000,0.004142,",
+    "3,2449751.498,numbered,-100,secondary,-0.002000,0.004476,",
+    "4,2450250.503,repeat,,,,,same time as line 2",
+    "5,2450250.503,repeat,,,,,same time as line 2",
+  ])
+}
+
+test "another spelling is a repeat, and a time that's only close isn't" with scenarios {
+  input = file_of([
+    "2450250.503,0.001",
+    "2450250.5030,1e-3",
+    "2.450250503e6,0.0010",
+    "2450250.50300000000000000001,0.001",
+  ])
+  expect_marked(input, [
+    "2,2450250.503,numbered,100,primary,0.003000,0.004142,",
+    "3,2450250.503,repeat,,,,,same time as line 2",
+    "4,2450250.503,repeat,,,,,same time as line 2",
+    "5,2450250.50300000000000000001,numbered,100,primary,0.003000,0.004142,",
+  ])
+}
+
+test "a minimum that isn't numbered has repeats too" with scenarios {
+  input = file_of(["2425001.0,0.01", "2450026.1,0.001", "2450026.1,0.001", "2425001,0.01"])
+  expect_marked(input, [
+    "2,2425001,ambiguous,-10000,primary,0.500000,0.400125,candidate 1 of 2",
+    "2,2425001,ambiguous,-10000,secondary,-0.500000,0.400109,candidate 2 of 2",
+    "3,2450026.1,no-fit,,,,,nearest: secondary in cycle 10; residual -0.400000 +/- 0.001155",
+    "4,2450026.1,repeat,,,,,same time as line 3",
+    "5,2425001,repeat,,,,,same time as line 2",
+  ])
+}
+
+test "a repeat is neither weighed nor counted, but only with the option" with scenarios {
+  input = file_of([
+    "2450250.503,0.001",
+    "2450500.501,0.001",
+    "2450750.508,0.001",
+    "2450500.501,0.001",
+    "2451001.506,0.001",
+    "2450500.501,0.001",
+  ])
+  ephemeris = "--reference-cycle=98 --reference=2450245.501763 --reference-uncertainty=0.000635 "
+    + "--period=2.50001744 --period-uncertainty=0.00000451 --secondary-phase=0.4"
+  expected = printed([
+    "2,2450250.503,numbered,100,primary,0.001202,0.001185,",
+    "3,2450500.501,numbered,200,primary,-0.002542,0.001271,",
+    "4,2450750.508,numbered,300,primary,0.002714,0.001494,",
+    "5,2450500.501,repeat,,,,,same time as line 3",
+    "6,2451001.506,numbered,400,secondary,-0.001037,0.001806,",
+    "7,2450500.501,repeat,,,,,same time as line 3",
+  ])
+  with_tool(() => {
+    expect run_command("{marking} --refine", input: input) == CommandResult {
+      stdout: "# refined from 4 of 4 minima; scatter 2.03\n# {ephemeris}\n{expected.stdout}",
+    }
+
+    expect run_command("--mark-repeats {ephemeris}", input: input) == expected
+    unmarked = run_command("{readme_star} --refine", input: input).stdout
+    expect unmarked.starts_with("# refined from 6 of 6 minima; scatter 2.10\n")
+    expect not unmarked.contains("repeat")
+  })
+}
+
+test "a repeat's lines are the file's, and other columns don't matter" with scenarios {
+  input = "# merged\ntime,uncertainty,source\n2450250.503,0.001,list A\n\n"
+    + "# the second list\n2450250.503,0.001,list B\n"
+  expect_marked(input, [
+    "3,2450250.503,numbered,100,primary,0.003000,0.004142,",
+    "6,2450250.503,repeat,,,,,same time as line 3",
+  ])
+}
+
+test "a bad row refuses the file, even if its time is a repeat" with scenarios {
+  (options, uncertainty, problem) = each(
+    (marking, "x", Number.misfit),
+    (marking, "-0.001", "can't be negative"),
+    ("{marking} --refine", "0", "must be above 0 with --refine"),
+  )
+  with_tool(() => {
+    expect run_command(options, input: file_of(["2450003,0.001", "2450003,{uncertainty}"]))
+      == CommandResult { exit_code: 1, stderr: "eclipses: line 3: the uncertainty {problem}\n" }
+  })
+}
+
+// Keeping only the first would let the order of the rows change the verdict, or the weight.
+test "one time with two uncertainties is judged and weighed twice, in either order" with scenarios {
+  rough = each("2450250.503,0.004", "2450250.503,0.5")
+  rows = ["2450250.503,0.001", "2450500.501,0.001", rough]
+  (input, reversed) = (file_of(rows), file_of(rows.reversed()))
+  with_tool(() => {
+    for file in [input, reversed] {
+      expect run_command(marking, input: file) == run_command(readme_star, input: file)
+    }
+
+    refined = run_command("{marking} --refine", input: input)
+    expect refined == run_command("{readme_star} --refine", input: input)
+    expect run_command("{marking} --refine", input: reversed).stdout.lines()[..2]
+      == refined.stdout.lines()[..2]
+  })
+}
+
 test "a missing file is reported" with scenarios {
   with_tool(() => {
     expect run_command("{star()} x")

@@ -26,6 +26,11 @@ pub data Report {
 // Returns the rows for one minimum. There's always at least one.
 pub fn Report.rows(self, observation: Observation) -> Text {
   var out = csv.Writer.for_programs(',', line_ending: :lf)
+  if observation.repeat_of is some(line) {
+    out.write_row(@row(observation, "repeat", none, "same time as line {line}"))
+    return out.take_text()
+  }
+
   minimum = observation.minimum
   match classify(@ephemeris, minimum, @multiple) {
     :numbered(timing) => out.write_row(@row(observation, "numbered", timing, ""))
