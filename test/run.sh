@@ -71,3 +71,13 @@ awk -F, 'NR > 3 && $3 == "numbered" && $4 == 20 * (1004 - NR) { right++ }
   END { exit !(right == 10000 && NR == 10003) }' out
 tail -n +3 out > expected
 "$PROGRAM" $(sed -n '2s/^# //p' out) archive.csv | cmp - expected
+
+# A million rows, in which one list of 500,000 different times comes twice.
+awk 'BEGIN {
+  print "time,uncertainty"
+  for (i = 0; i < 1000000; i++)
+    printf "%.6f,0.001\n", 2450000.5 + 2.5 * (i % 2000 - 1000) + int(i % 500000 / 2000) / 1000000
+}' | eclipses --mark-repeats > out
+awk -F, 'NR > 1 && NR <= 500001 && $3 == "numbered" && $4 == (NR - 2) % 2000 - 1000 { right++ }
+  NR > 500001 && $3 == "repeat" && $8 == "same time as line " (NR - 500000) { right++ }
+  END { exit !(right == 1000000 && NR == 1000001) }' out
