@@ -2,11 +2,42 @@
 import eclipses { Minimum }
 import ./observations { Observation }
 
+// The line of the first row that has this minimum, of those before `end`.
+spec fn first_line(observed: [Observation], end: Int, minimum: Minimum) -> Int? {
+  first = try observed.find_where(row => row.minimum == minimum)
+  if first < end { observed[first].line } else { none }
+}
+
+spec fn times_counted(observed: [Observation], minimum: Minimum) -> Int {
+  observed.count(row => row.repeat_of is none and row.minimum == minimum)
+}
+
 // Gives each row that repeats a minimum the line that has it first. The uncertainty has to match as
 // well as the time, or else the order of the rows would choose which one is judged and weighed.
 pub fn mark(edit observed: [Observation]) {
+  claim observed.size == (old observed).size
+  claim every at, row in observed {
+    row.line == (old observed)[at].line and row.minimum == (old observed)[at].minimum
+  }
+
+  claim every at, row in observed { row.repeat_of == first_line(old observed, at, row.minimum) }
+
+  // No timing is lost or counted twice, whatever the order of the rows.
+  claim every minimum: Minimum {
+    times_counted(observed, minimum)
+      == if observed.any(row => row.minimum == minimum) { 1 } else { 0 }
+  }
+
   var first_lines = Map<Minimum, Int>()
-  for edit observation in observed {
+  for at, edit observation in observed {
+    invariant every minimum: Minimum {
+      first_lines.get(minimum) == first_line(old observed, at, minimum)
+    }
+
+    invariant every minimum: Minimum {
+      times_counted(observed[..at], minimum) == if first_lines.has(minimum) { 1 } else { 0 }
+    }
+
     observation.repeat_of = first_lines.get(observation.minimum)
     if observation.repeat_of is none { first_lines[observation.minimum] = observation.line }
   }
@@ -14,5 +45,23 @@ pub fn mark(edit observed: [Observation]) {
 
 // Returns the minima of the rows that aren't marked as repeats.
 pub fn counted(observed: [Observation]) -> List<Minimum> {
+  claim result.size == observed.count(row => row.repeat_of is none)
+  claim every minimum: Minimum {
+    result.count(other => other == minimum) == times_counted(observed, minimum)
+  }
+
   observed.filter_map(row => if row.repeat_of is none { row.minimum } else { none })
+}
+
+// A copy of a row at the end is a repeat, and changes neither the other marks nor what's refined.
+pub fn copy_changes_nothing(take observed: List<Observation>, added: Observation) -> Bool {
+  require observed.any(row => row.minimum == added.minimum)
+  claim result
+
+  var longer = observed + [added]
+  mark(edit observed)
+  mark(edit longer)
+  longer[..observed.size] == observed
+    and longer[observed.size].repeat_of is not none
+    and counted(longer) == counted(observed)
 }
