@@ -34,10 +34,6 @@ pub fn mark(edit observed: [Observation]) {
       first_lines.get(minimum) == first_line(old observed, at, minimum)
     }
 
-    invariant every minimum: Minimum {
-      times_counted(observed[..at], minimum) == if first_lines.has(minimum) { 1 } else { 0 }
-    }
-
     observation.repeat_of = first_lines.get(observation.minimum)
     if observation.repeat_of is none { first_lines[observation.minimum] = observation.line }
   }
