@@ -64,6 +64,23 @@ prints:
 - It exits with 0 whatever the verdicts are, 1 for a bad row or header, 2 for a bad option or a file
   that it can't read, 3 if output was lost, 4 if it can't refine, and 141 if its reader closed the pipe.
 
+## Repeated timings
+An archive that's merged from several lists may have a timing twice. With `--mark-repeats`, it's judged
+and weighed once. A row is a **repeat** if an earlier row has the same time and the same uncertainty.
+Both are compared exactly, by value, so `0.001` and `1e-3` match, and other columns don't matter.
+
+Add the row `2450250.5030,1e-3` to minima.csv, and `--mark-repeats` to the command above. The report
+gains one row, which names the first line with that timing:
+
+    6,2450250.503,repeat,,,,,same time as line 2
+
+- With `--refine`, a repeat has no weight in any fit, and is left out of both counts in
+  "refined from 4 of 5 minima".
+- A repeat is checked like any other row, so a bad one refuses the file.
+- **Rows with the same time and different uncertainties aren't repeats,** so each is judged and
+  weighed. Keeping only the first would let the order of the rows change the results. If they're one
+  observation, remove the row that you trust less.
+
 ## Refining
 With `--refine`, the command fits a new ephemeris to the minima that are numbered, and judges them all
 afresh by that, so a minimum may gain, lose or change its number. It repeats until a fit numbers just
@@ -73,8 +90,8 @@ the minima that it was made from, as the same eclipses.
 allow for that, and a distant minimum may get the wrong number. **It also counts twice any minima that
 your ephemeris came from,** if they're in the file, which makes the uncertainties too small.
 
-Replace the last row of minima.csv with `2425000.21,0.01` and `2350000.34,0.02`, and add `--refine` to
-the command above. It prints:
+Replace the last row of the first minima.csv with `2425000.21,0.01` and `2350000.34,0.02`, and add
+`--refine` to the first command. It prints:
 
     # refined from 4 of 5 minima; scatter 0.42
     # --reference-cycle=-17 --reference=2449957.99955 --reference-uncertainty=0.000365 --period=2.500028995 --period-uncertainty=0.000000447 --secondary-phase=0.4
@@ -86,10 +103,11 @@ the command above. It prints:
     6,2350000.34,numbered,-40000,secondary,-0.000255,0.026824,
 
 The options on the second line give the same report without `--refine`, if you keep any `-k`,
-`--places` or `--max-listed`.
+`--places`, `--max-listed` or `--mark-repeats`.
 
 - The fit is a least-squares line of time against position. Its measurements are each numbered row,
-  repeats included, and the reference time and the period that you gave. Each weighs 1/uncertainty².
+  and the reference time and the period that you gave. Each weighs 1/uncertainty². Without
+  `--mark-repeats`, a timing that's listed twice weighs twice.
 - The new reference cycle is the whole number nearest the weighted mean position of those rows and
   your reference time, and the later one in a tie. The phase stays.
 - The scatter is sqrt(chi-squared / number of numbered rows). The new uncertainties are the standard
@@ -174,6 +192,13 @@ An `Ephemeris` may also be given a `reference_cycle`, which is a `big.Integer`.
 - The functions that round give an uncertainty three significant digits, and its value as many places,
   each to the nearest and half to even.
 
+**Repeats,** for every list of rows that have been read, if the calls return:
+- A row is marked just when an earlier one has the same time and uncertainty, and the mark is the first
+  such row's line. Marking changes no row's line, time or uncertainty.
+- The minima that are left to refine have each pair of a time and an uncertainty in those rows exactly
+  once, and no others, whatever the order of the rows.
+- A copy of a row at the end is marked, and changes neither the other marks nor those minima.
+
 **Numbers,** by the definition of a written number in src/numeral.stet:
 - `Number.read` gives exactly the value that's written, or none. It accepts just the numbers that need
   at most 30 digits on each side of the point, as long as any exponent fits in 32 bits.
@@ -191,6 +216,8 @@ is checked each time. A wrong one would stop the program.
   and scatter, and that it gives up only when it should.
 - That the order of the rows never changes the outcome of all the fits together, and that the printed
   ephemeris gives the same report.
+- The rest of `--mark-repeats`: that other spellings of a number match, that the command prints and
+  refines by the marks, and so that a copy of a row adds only its `repeat` row to the output.
 - That `candidates.list` doesn't fill the memory with candidates that are over its limit.
 - How numbers are spelled (no trailing zeros in a time, no sign on zero), and the wording of ranges.
 - The command: its options, its output and its CSV, including that every row gets its own verdict
@@ -198,5 +225,5 @@ is checked each time. A wrong one would stop the program.
   the rest of a quoted cell, and the rule for comments never matches a line with a comma below the
   header.
 
-The tests also compare the verdicts with two searches that try each eclipse in turn, and refining with
-a model in exact fractions.
+The tests also compare the verdicts with two searches that try each eclipse in turn, refining with
+a model in exact fractions, and `--mark-repeats` with a plain run on the same file without its repeats.
