@@ -164,6 +164,9 @@ An `Ephemeris` may also be given a `reference_cycle`, which is a `big.Integer`.
 | `:period_not_positive` | A fit gave a period of 0 or less, once it was rounded. |
 
 ## What's proved
+The proofs take your ephemeris and timings as given, so they can't tell that one of those is wrong.
+The command's reading of your file, and its report, are mostly only tested.
+
 **Verdicts,** for every ephemeris, minimum and multiple:
 - `classify` returns, unless memory or the stack runs out, or the check on the square root fails.
 - A minimum is numbered only if that eclipse fits and no other does.
@@ -174,30 +177,31 @@ An `Ephemeris` may also be given a `reference_cycle`, which is a `big.Integer`.
   endlessly many candidates of each type. Below that, the candidates always come to an end.
 - `candidates.list(limit)` has each candidate exactly once, in order of predicted time. It returns
   none just when there are more than the limit.
-- Residuals and uncertainties follow the formulas above, to 30 places. There a residual is rounded to
-  the nearest, and an uncertainty down.
+- Residuals and uncertainties follow the formulas above, to 30 places. In the 30th, a residual is
+  rounded to the nearest digit, and an uncertainty is rounded down.
 - A prediction's uncertainty grows with its distance from the reference, equally in both directions,
   unless the period's uncertainty is 0.
 - Raising an uncertainty or the multiple never rules an eclipse out, and a minimum at exactly a
   predicted time always fits that eclipse.
 
 **Refining,** for every ephemeris, list of minima and multiple:
-- `refine` returns or fails, with the same exceptions as `classify`. It fails for an uncertainty of 0
-  just when there is one.
-- A refined ephemeris is the fit of the given reference time and period, and of exactly the minima that
-  `classify` numbers by it, each at its eclipse's position. No other minimum has any weight in it.
-- Its phase is the given one, and the values that were fitted are within the 30 digits.
-- No line has a smaller weighted sum of squared residuals than the one that's fitted, by weights that
-  are right to 60 digits. The order of its measurements doesn't change that line.
-- The functions that round give an uncertainty three significant digits, and its value as many places,
-  each to the nearest and half to even.
+- `refine` returns or fails, with the same exceptions as `classify`. It refuses every uncertainty of 0,
+  and never gives that reason otherwise.
+- A refined ephemeris comes from your ephemeris and just the minima that the refined one numbers. No
+  ambiguous or no-fit minimum has any weight in it.
+- Its phase is the one that you gave, and its other values are within the 30 digits.
+- Its values are only partly proved to be right. These two steps of the fit are proved:
+  - Finding the line. Before it's rounded, no other line has a smaller weighted sum of squared residuals,
+    by weights that are right to 60 digits. The order of the measurements doesn't change it.
+  - Rounding. An uncertainty gets three significant digits, and its value is rounded at the place of the
+    third. Both go to the nearest, and to the even one in a tie.
 
-**Repeats,** for every list of rows that have been read, if the calls return:
+**Repeats,** for every list of rows that have been read, if marking them finishes:
 - A row is marked just when an earlier one has the same time and uncertainty, and the mark is the first
   such row's line. Marking changes no row's line, time or uncertainty.
-- The minima that are left to refine have each pair of a time and an uncertainty in those rows exactly
-  once, and no others, whatever the order of the rows.
-- A copy of a row at the end is marked, and changes neither the other marks nor those minima.
+- Once the repeats are left out, every timing is still there exactly once, and none is added, whatever
+  the order of the rows. A timing is a time with its uncertainty.
+- A copy of a row at the end is marked, and changes neither the other marks nor the timings that remain.
 
 **Numbers,** by the definition of a written number in src/numeral.stet:
 - `Number.read` gives exactly the value that's written, or none. It accepts just the numbers that need
@@ -212,8 +216,8 @@ is checked each time. A wrong one would stop the program.
 **Only tested:**
 - That the square root passes its check and the stack suffices, on inputs out to both ends of the 30
   digits.
-- The rest of refining: the steps from the line to the new reference cycle, time, period, uncertainties
-  and scatter, and that it gives up only when it should.
+- The rest of refining: that each numbered row enters the line once, that the new ephemeris and the
+  scatter are worked out from that line correctly, and that refining gives up only when it should.
 - That the order of the rows never changes the outcome of all the fits together, and that the printed
   ephemeris gives the same report.
 - The rest of `--mark-repeats`: that other spellings of a number match, that the command prints and
@@ -221,9 +225,8 @@ is checked each time. A wrong one would stop the program.
 - That `candidates.list` doesn't fill the memory with candidates that are over its limit.
 - How numbers are spelled (no trailing zeros in a time, no sign on zero), and the wording of ranges.
 - The command: its options, its output and its CSV, including that every row gets its own verdict
-  and that a CR in a cell is refused. Of that, two things are proved: no line after an LF is read as
-  the rest of a quoted cell, and the rule for comments never matches a line with a comma below the
-  header.
+  and that a CR in a cell is refused. Two parts of that are proved: a quoted cell never swallows the
+  next line, and once the header is found, a line with a comma is never taken for a comment.
 
 The tests also compare the verdicts with two searches that try each eclipse in turn, refining with
 a model in exact fractions, and `--mark-repeats` with a plain run on the same file without its repeats.
