@@ -50,3 +50,50 @@ README.md's two warnings on refining are real, and a run shows neither. A period
 `2400001.5,0.001`, a primary that's a day late, numbered as a secondary with a scatter of 0.06, beside
 four minima near the reference. A file with only the reference, `2450000.5,0.0004`, lowers its
 uncertainty to 0.000283.
+
+## 2027-01-06, at 8a3709f
+**No bug found.** The code is the same as in the review above, so I looked where that one didn't.
+
+### What I tried
+- About 107,000 small files against a separate CSV reader, written from NOTES.md. They had every string
+  of up to five quotes, commas, spaces, CRs, #s and 1s, in five places, or drawn damage such as NULs and
+  bad UTF-8. No row was lost or misread. The readers differed only in which message refuses a CR before
+  a quote, and in that the program skips a row of empty cells with a byte order mark in it.
+- A million rows under 5,000 ephemerides, with values built from powers of two, to strain the long
+  division and the square root. Nothing panicked, and each listed candidate's residual and uncertainty
+  were right to 30 places.
+- 1,200 untidy archives with `--refine`: separate seasons, a wobble from a third star, mixed time scales,
+  and slips of an hour, a day or 2400000. In five, some minima got wrong numbers, and one didn't settle.
+  A separate model of the rules did the same in all six. They led to items 1, 3 and 4 below.
+- Options that are repeated, joined or oddly spelled, odd file names, FIFOs, a closed input, and slow
+  non-blocking pipes.
+- The library from another project, with the multiple times the period's uncertainty just below, at and
+  just above the period, and refining with no minima or a time of nearly 5,000 digits.
+- Size. A million rows took 7.5 s, 7.7 s with `--mark-repeats`, and 42 s and 550 MB with `--refine` too.
+  One time with a million uncertainties, one minimum with about a million candidates listed, a comment
+  of 100 MB and numbers padded with a million zeros each took under 8 s.
+
+### For the owner to decide
+Each of these follows the rules as they're written, but could hurt a user. The worst is first. The
+ephemeris and the header are as in the review above, unless they're given.
+
+1. **With `--refine`, one row in MJD among Julian dates can take over the fit.** With
+   `--period-uncertainty 2e-7`, the rows `2450250.5,0.001` `2437500.5,0.001` `2425000.5,0.001`
+   `2450500.5,0.001` fit 2.5 exactly. Write the last as `50500.0,0.001`, and it's numbered as cycle -959800,
+   6,500 years back, with a residual of -0.00003. The good 2425000.5 becomes no-fit, and the period is
+   2.50000052123 +/- 0.00000000228, which is off by 229 of its uncertainties. It's a likely way into
+   item 1 above, for a merged archive. Should a run warn of a row that's so far from the rest?
+2. **Rows whose ids begin with # vanish, if they're above the header.** Under `id,time,uncertainty`, the
+   rows `#1,2450003,0.001` `#2,2450005.5,0.001` `x3,2450008,0.001` get three verdicts. After
+   `LC_ALL=C sort -u`, the first two are comments, so only the last is reported, and the exit code is 0.
+   Likewise, a list of such rows under `#,time,uncertainty` is refused alone, as README.md says, but is
+   dropped whole if another list with a good header follows it. Should a comment above the header be
+   refused if it would read as a row? NOTES.md now gives that as the way to leave a row out.
+3. **A rival that just misses isn't shown, and `--refine` then makes the choice look certain.**
+   `2462501.15,0.001` is the primary of cycle 5000 if the period is 2.50013, which is 3.25 uncertainties
+   from the given one. It's numbered as the secondary, which is 1.75 away. Refined, its residual is
+   -0.00001 and the period is 2.499930008 +/- 0.000000377. Should the note name a close runner-up?
+4. **A large archive that would settle can run out of fits.** For n from 1 to 5000, take the time
+   2450000.5 + 2.5 n + 0.01 sin(n / 2000) + 0.0003 sin(n²), to six places, with an uncertainty of 0.0002.
+   The program says that it doesn't settle in 100 fits. The model settles at the 172nd, with 2,161 rows
+   numbered. Should the message say that the period may be changing?
