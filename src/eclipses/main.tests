@@ -95,11 +95,20 @@ test "a row that begins with # gets a verdict or a refusal" with scenarios {
 const readme_star = "--reference 2450000.5 --reference-uncertainty 0.0004 --period 2.5 "
   + "--period-uncertainty 0.00004 --secondary-phase 0.4"
 
+fn expect_refused(input: Str, line: Int, problem: Str) {
+  expect run_command(readme_star, input: input)
+    == CommandResult { exit_code: 1, stderr: "eclipses: line {line}: {problem}\n" }
+}
+
+test "a row that's commented out below the header refuses the file" with scenarios {
+  input = "id,time,uncertainty\na,2450250.5,0.001\n#{each(" ", "\t")}b,2445000.45,0.001\n"
+  problem = "this could be a comment or a row, so move it above the header to leave it out, "
+    + "or else quote its first cell"
+  with_tool(() => expect_refused(input, 3, problem))
+}
+
 fn expect_open_cell(input: Str, line: Int) {
-  expect run_command(readme_star, input: input) == CommandResult {
-    exit_code: 1,
-    stderr: "eclipses: line {line}: a quoted cell must end on its own line\n",
-  }
+  expect_refused(input, line, "a quoted cell must end on its own line")
 }
 
 test "two ditto marks can't swallow a row" with scenarios {
