@@ -189,6 +189,25 @@ test "each minimum keeps its line, whatever is around it" (written: List<(Filler
 
 fn in_order(cells: [Text], order: [Int]) -> Text { order.map(at => cells[at]).join(",") + "\n" }
 
+// Returns a header and its rows, with any column first.
+fn lines_of(written: [(Label, i8, u8)]) -> List<Text> {
+  order = each([0, 1, 2], [1, 2, 0], [2, 0, 1])
+  [in_order(["id", "time", "uncertainty"], order)]
+    + written.map(((label, time, error)) => in_order([label.cell, "{time}", "{error}"], order))
+}
+
+test "a row that's commented out never counts, wherever it is" (written: [(Label, i8, u8); 3]) {
+  var lines = lines_of(written)
+  unwanted = lines.remove(3)
+  at = each(0..=3)
+  lines.insert(at, "{each("# ", "#\t", "#  ", "# # ")}{unwanted}")
+  if at == 0 {
+    expect parse(lines.join("")).map(observation => observation.line) == [3, 4]
+  } else {
+    expect refusal(lines.join("")).starts_with("{at + 1}: ")
+  }
+}
+
 // How a person or a program writes CSV, none of which changes what a file says.
 data Style { quotes_all: Bool, pads_cells: Bool, ends_with_cr: Bool }
 
