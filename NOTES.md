@@ -55,8 +55,8 @@ is a `repeat` row under its own line number, which names the line where that min
   the message says that, whatever else is wrong with the row.
 - Lines are numbered by their LFs. A CR outside quotes is dropped at a line's end or in an empty row,
   and refuses the file anywhere else.
-- Below the header, a # line with a comma is a row, and gets a verdict or refuses the file. To leave
-  a row out, move it above the header as a comment.
+- Below the header, a # line with a comma refuses the file if a space or a tab follows its first #.
+  Otherwise it's a row. To leave a row out, move it above the header, after a # and a space.
 - A header that begins with #, a row that isn't UTF-8, and a quote in an unquoted cell each refuse
   the file, even if the column is ignored.
 - Column names ignore case, spaces around a cell are dropped, and rows of empty cells are skipped.

@@ -50,8 +50,11 @@ prints:
 - Every row is one line. A cell can't hold a line break, LF or CR, even in the header or an ignored
   column, so a quoted cell must end on its own line. Otherwise the file is refused, with the line
   where that cell opens. A quoted cell may hold commas and doubled quotes, and lines may end in CRLF.
-- A line that begins with # is a comment, unless it's below the header and has a comma. Then it's a
-  row like any other, so the id `#1` is accepted and the time `#N/A` is refused.
+- A line that begins with # is a comment, unless it's below the header and has a comma:
+  - Below the header, it refuses the file if a space or a tab follows its first #, as in
+    `# b,2445000.45,0.001`. Move it above the header to leave it out, or quote its first cell to keep it.
+  - Any other such line below the header is a row, so the id `#1` is accepted and the time `#N/A` is
+    refused. **That means that `#b,2445000.45,0.001` is still a row,** and is judged and weighed.
 - Each of these refuses the file too, even if the column is ignored:
   - A header that begins with #, as in `#,time,uncertainty`, since it's taken for a comment.
   - A row that isn't UTF-8.

@@ -12,6 +12,9 @@ pub data BadInput { line: Int, problem: Text }
 
 const byte_order_mark = "\u{feff}"
 
+const comment_below_header = "this could be a comment or a row, so move it above the header to "
+  + "leave it out, or else quote its first cell"
+
 // Only the two columns that are read need names of their own, which `column` checks.
 const dialect = csv.Options {
   leniency: csv.Leniency { trim_around_quotes: true },
@@ -28,9 +31,13 @@ pub fn parse(input: [u8], are_weighed: Bool = false) -> List<Observation> {
 
   var rows = csv.named_line_reader_with(dialect)
   var observations = List<Observation>(), has_header = false
-  for untrimmed in (input.strip_prefix(byte_order_mark) else input).split('\n') {
+  for index, untrimmed in (input.strip_prefix(byte_order_mark) else input).split('\n') {
     line = untrimmed.trim_end()
-    is_skipped = is_empty_row(line) or is_comment(line, has_header)
+    is_skipped = match role_of(line, has_header) {
+      :cells => is_empty_row(line)
+      :comment => true
+      :misplaced_comment => fail BadInput { line: index + 1, problem: comment_below_header }
+    }
 
     // The reader gets a blank line in place of a skipped one, so that it still counts it.
     step = rows.add_line(if is_skipped { "".bytes } else { line })
@@ -62,12 +69,19 @@ fn is_empty_row(line: [u8]) -> Bool {
 
 fn unquoted(cell: [u8]) -> [u8] { cell.strip_prefix("\"")?.strip_suffix("\"") else cell }
 
-fn is_comment(line: [u8], is_below_header: Bool) -> Bool {
+// A misplaced line refuses the file, since either reading it or skipping it could be a mistake.
+type Role = cells | comment | misplaced_comment
+
+fn role_of(line: [u8], is_below_header: Bool) -> Role {
   // A row may begin with # too, as in "#1" or "#N/A", but its cells have a comma between them.
-  claim if is_below_header and line.has(',') { not result }
+  claim if is_below_header and line.has(',') { result is not :comment }
 
   // A lone CR may be a line ending with rows after it, so it's left for the reader to refuse.
-  line.starts_with("#") and not line.has('\r') and not (is_below_header and line.has(','))
+  if not line.starts_with("#") or line.has('\r') { return :cells }
+  if not line.has(',') or not is_below_header { return :comment }
+
+  is_spaced = line.starts_with("# ") or line.starts_with("#\t")
+  if is_spaced { :misplaced_comment } else { :cells }
 }
 
 // A reader takes a CR between quotes for text, so this gives one the line as if each CR ended it.

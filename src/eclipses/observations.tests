@@ -25,16 +25,23 @@ test "columns are found by name, and comments and blank rows are skipped" {
 }
 
 test "a row whose first cell begins with # is read" {
-  expect parse("id,time,uncertainty\n{each("#1", "# 1", "#", "\"#1\"")},2450003,0.001\n")
+  expect parse("id,time,uncertainty\n{each("#1", "#", "\"#1\"", "\"# 1\"")},2450003,0.001\n")
     == [Observation { line: 2, minimum: seen("2450003", "0.001") }]
 }
 
 test "a bad row that begins with # is refused, and not taken for a comment" {
   hint = " (below the header, a # line with a comma is a row, not a comment)"
-  expect refusal("{header}{each("#N/A,0.001", "#N/A,#N/A", "#5,0.1", "# cloudy, windy")}\n")
+  expect refusal("{header}{each("#N/A,0.001", "#N/A,#N/A", "#5,0.1", "#cloudy, windy")}\n")
     == "2: the time {Number.misfit}{hint}"
   expect refusal("id,time,uncertainty\n{each("#1,5", "#1,5,0.1,Kim")}\n")
     == "2: a row has a different number of cells than the header{hint}"
+}
+
+test "below the header, a comment with a comma is refused, even if it's no good as a row" {
+  comment = each("# 1,2450003,0.001", "# cloudy, windy", "#\t,", "# 6\" lens, new", "# a,\"b")
+  expect refusal("# Algol\n\nid,time,uncertainty\r\n,,\n{comment}\r\nx\n")
+    == "5: {comment_below_header}"
+  expect refusal("{header}x,0\n{comment}\n") == "2: the time {Number.misfit}"
 }
 
 test "a comment may have quotes, and above the header commas too" {
@@ -187,7 +194,12 @@ test "each minimum keeps its line, whatever is around it" (written: List<(Filler
   expect parse(input) == expected
 }
 
-fn in_order(cells: [Text], order: [Int]) -> Text { order.map(at => cells[at]).join(",") + "\n" }
+// Writes a row, and quotes a first cell that would make it look like a comment.
+fn in_order(cells: [Text], order: [Int]) -> Text {
+  var row = order.map(at => cells[at])
+  if row[0].starts_with("# ") { row[0] = "\"{row[0]}\"" }
+  row.join(",") + "\n"
+}
 
 // Returns a header and its rows, with any column first.
 fn lines_of(written: [(Label, i8, u8)]) -> List<Text> {
