@@ -107,6 +107,27 @@ test "a row that's commented out below the header refuses the file" with scenari
   with_tool(() => expect_refused(input, 3, problem))
 }
 
+test "a # line that could be a row refuses the file above the header" with scenarios {
+  input = each(
+    "#1,2450003,0.001\n#2,2450005.5,0.001\nid,time,uncertainty\nx3,2450008,0.001\n",
+    "#,time,uncertainty\n#1,2450003,0.001\ntime,uncertainty\n2450008,0.001\n",
+    "#Algol, in Perseus\ntime,uncertainty\n2450008,0.001\n",
+  )
+  problem = "rows belong below the header, and a comment with a comma needs a space after its #"
+  with_tool(() => expect_refused(input, 1, problem))
+}
+
+test "other # lines are comments or rows, as they look" with scenarios {
+  input = "#Algol\n# b,2445000.45,0.001\nid,time,uncertainty\n#1,2450003,0.001\n# clouds\n"
+    + "\"# 2\",2450005.5,0.001\n"
+  with_tool(() => {
+    expect run_command(readme_star, input: input) == printed([
+      "4,2450003,numbered,1,primary,0.000000,0.001078,",
+      "6,2450005.5,numbered,2,primary,0.000000,0.001080,",
+    ])
+  })
+}
+
 fn expect_open_cell(input: Str, line: Int) {
   expect_refused(input, line, "a quoted cell must end on its own line")
 }
