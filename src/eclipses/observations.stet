@@ -84,6 +84,11 @@ fn role_of(line: [u8], is_below_header: Bool) -> Role {
   if is_spaced { :misplaced_comment } else { :cells }
 }
 
+// No line that's read below the header is skipped as a comment above it.
+pub proof fn no_row_is_a_comment(line: [u8]) {
+  claim if role_of(line, true) is :cells { role_of(line, false) is not :comment }
+}
+
 // A reader takes a CR between quotes for text, so this gives one the line as if each CR ended it.
 fn splits_cell_at_cr(line: [u8]) -> Bool {
   if not line.has('\r') { return false }

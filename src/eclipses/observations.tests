@@ -220,6 +220,20 @@ test "a row that's commented out never counts, wherever it is" (written: [(Label
   }
 }
 
+test "a row that's moved above the header refuses the file" (written: [(Label, i8, u8); 3]) {
+  var lines = lines_of(written)
+  heading = lines.remove(0)
+  lines.insert(each(1..=3), heading)
+  expect refusal(lines.join("")).starts_with("1: ")
+}
+
+test "no # line is a row below the header, and skipped above it" {
+  pieces = ["", "#", " ", "\t", "\r", "\"", "\u{a0}", "b"]
+  line = "{each(pieces)}#{each(pieces)}{each(pieces)},5,0\n"
+  (below, above) = ("id,{header}{line}", "{line}id,{header}")
+  expect refusal(below).starts_with("2: ") or refusal(above).starts_with("1: ")
+}
+
 // How a person or a program writes CSV, none of which changes what a file says.
 data Style { quotes_all: Bool, pads_cells: Bool, ends_with_cr: Bool }
 
