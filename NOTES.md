@@ -29,6 +29,7 @@ is a `repeat` row under its own line number, which names the line where that min
 13. With `--mark-repeats`, adding an exact copy of a row at the end of the file changes nothing in the
     output, except that it adds one `repeat` row.
 14. Without `--mark-repeats`, no row is a repeat. The library never treats a minimum as one.
+15. No line is skipped as a comment above the header that would get a verdict below it.
 
 ## Other rules
 - The errors of the reference time and the period that a user gives are independent.
@@ -57,6 +58,9 @@ is a `repeat` row under its own line number, which names the line where that min
   and refuses the file anywhere else.
 - Below the header, a # line with a comma refuses the file if a space or a tab follows its first #.
   Otherwise it's a row. To leave a row out, move it above the header, after a # and a space.
+- Above the header, a # line with a comma refuses the file unless a space or a tab follows its first #.
+- Both of those refusals give their own message, whatever quotes the line has. But a # line with a CR
+  inside it is refused as any such row is, since the CR may have been meant to end the line.
 - A header that begins with #, a row that isn't UTF-8, and a quote in an unquoted cell each refuse
   the file, even if the column is ignored.
 - Column names ignore case, spaces around a cell are dropped, and rows of empty cells are skipped.

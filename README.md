@@ -50,13 +50,15 @@ prints:
 - Every row is one line. A cell can't hold a line break, LF or CR, even in the header or an ignored
   column, so a quoted cell must end on its own line. Otherwise the file is refused, with the line
   where that cell opens. A quoted cell may hold commas and doubled quotes, and lines may end in CRLF.
-- A line that begins with # is a comment, unless it's below the header and has a comma:
+- A line that begins with # is a comment if it has no comma. If it has one:
+  - Above the header, it's a comment if a space or a tab follows its first #. Otherwise it refuses the
+    file, so that a row such as `#1,2450003,0.001` can't vanish when the list is sorted.
   - Below the header, it refuses the file if a space or a tab follows its first #, as in
     `# b,2445000.45,0.001`. Move it above the header to leave it out, or quote its first cell to keep it.
   - Any other such line below the header is a row, so the id `#1` is accepted and the time `#N/A` is
     refused. **That means that `#b,2445000.45,0.001` is still a row,** and is judged and weighed.
 - Each of these refuses the file too, even if the column is ignored:
-  - A header that begins with #, as in `#,time,uncertainty`, since it's taken for a comment.
+  - A header that begins with #, as in `#,time,uncertainty`.
   - A row that isn't UTF-8.
   - A quote in an unquoted cell, as in `6" lens`. Write `"6"" lens"`.
 - `--reference-cycle N` sets the reference cycle, a whole number of up to 30 digits. Every cycle that's
@@ -228,8 +230,9 @@ is checked each time. A wrong one would stop the program.
 - That `candidates.list` doesn't fill the memory with candidates that are over its limit.
 - How numbers are spelled (no trailing zeros in a time, no sign on zero), and the wording of ranges.
 - The command: its options, its output and its CSV, including that every row gets its own verdict
-  and that a CR in a cell is refused. Two parts of that are proved: a quoted cell never swallows the
-  next line, and once the header is found, a line with a comma is never taken for a comment.
+  and that a CR in a cell is refused. Three parts of that are proved: a quoted cell never swallows the
+  next line; once the header is found, a line with a comma is never taken for a comment; and no line
+  that would be read as a row below the header is taken for a comment above it.
 
 The tests also compare the verdicts with two searches that try each eclipse in turn, refining with
 a model in exact fractions, and `--mark-repeats` with a plain run on the same file without its repeats.

@@ -12,6 +12,9 @@ pub data BadInput { line: Int, problem: Text }
 
 const byte_order_mark = "\u{feff}"
 
+const row_above_header =
+  "rows belong below the header, and a comment with a comma needs a space after its #"
+
 const comment_below_header = "this could be a comment or a row, so move it above the header to "
   + "leave it out, or else quote its first cell"
 
@@ -36,6 +39,7 @@ pub fn parse(input: [u8], are_weighed: Bool = false) -> List<Observation> {
     is_skipped = match role_of(line, has_header) {
       :cells => is_empty_row(line)
       :comment => true
+      :misplaced_row => fail BadInput { line: index + 1, problem: row_above_header }
       :misplaced_comment => fail BadInput { line: index + 1, problem: comment_below_header }
     }
 
@@ -70,7 +74,7 @@ fn is_empty_row(line: [u8]) -> Bool {
 fn unquoted(cell: [u8]) -> [u8] { cell.strip_prefix("\"")?.strip_suffix("\"") else cell }
 
 // A misplaced line refuses the file, since either reading it or skipping it could be a mistake.
-type Role = cells | comment | misplaced_comment
+type Role = cells | comment | misplaced_row | misplaced_comment
 
 fn role_of(line: [u8], is_below_header: Bool) -> Role {
   // A row may begin with # too, as in "#1" or "#N/A", but its cells have a comma between them.
@@ -78,10 +82,13 @@ fn role_of(line: [u8], is_below_header: Bool) -> Role {
 
   // A lone CR may be a line ending with rows after it, so it's left for the reader to refuse.
   if not line.starts_with("#") or line.has('\r') { return :cells }
-  if not line.has(',') or not is_below_header { return :comment }
+  if not line.has(',') { return :comment }
 
-  is_spaced = line.starts_with("# ") or line.starts_with("#\t")
-  if is_spaced { :misplaced_comment } else { :cells }
+  if line.starts_with("# ") or line.starts_with("#\t") {
+    if is_below_header { :misplaced_comment } else { :comment }
+  } else {
+    if is_below_header { :cells } else { :misplaced_row }
+  }
 }
 
 // No line that's read below the header is skipped as a comment above it.

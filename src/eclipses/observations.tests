@@ -45,8 +45,14 @@ test "below the header, a comment with a comma is refused, even if it's no good 
 }
 
 test "a comment may have quotes, and above the header commas too" {
-  expect parse("{each("", "\u{feff}")}# Algol, 6\" lens\n#a,b\n{header}# 8\" lens\n5,0")
+  expect parse("{each("", "\u{feff}")}# Algol, 6\" lens\n#\ta,b\n{header}# 8\" lens\n5,0")
     == [Observation { line: 5, minimum: seen("5") }]
+}
+
+test "above the header, a comma needs a space or a tab right after the first #" {
+  line = each("#a,b", "## a,b", "#, ", "#\u{a0}a,b", "#a,\"b")
+  expect refusal("\u{feff}{line}\n{header}") == "1: {row_above_header}"
+  expect refusal("#Algol\n\n,\n{line}\r\n{each(header, "")}") == "4: {row_above_header}"
 }
 
 test "a quoted cell can't go on in a line that looks like a comment" {
@@ -140,8 +146,9 @@ test "a missing header is refused, so the first minimum isn't taken for one" {
     == "1: the header needs one column named time"
 }
 
-test "a header that begins with # is a comment, so the file is refused" {
-  expect refusal("#,time,uncertainty\n1,5,0\n") == "2: the header needs one column named time"
+test "a header that begins with # refuses the file" {
+  expect refusal("#,time,uncertainty\n1,5,0\n") == "1: {row_above_header}"
+  expect refusal("# id,time,uncertainty\n1,5,0\n") == "2: the header needs one column named time"
 }
 
 test "even an ignored cell has to be UTF-8, and quoted if it has a quote" {
