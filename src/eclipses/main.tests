@@ -172,6 +172,25 @@ test "CRLF endings, quotes in comments and cells that end on their line are read
 
 fn file_of(rows: [Str]) -> Text { "time,uncertainty\n" + rows.map(row => "{row}\n").join("") }
 
+const report_problem = "this is a report, so give the original minima instead"
+
+test "a report is refused as input, at its header" with scenarios {
+  (options, line) = each(("", 1), ("--refine", 3))
+  input = file_of(["2450250.503,0.001", "2425001.0,0.01"])
+  with_tool(() => {
+    output = run_command("{readme_star} {options}", input: input).stdout
+    expect_refused(output, line, report_problem)
+  })
+}
+
+test "a file with only some of a report's columns is read" with scenarios {
+  input = "time,cycle,type,residual,uncertainty,note\n2450003,1,p,0,0.001,ok\n"
+  with_tool(() => {
+    expect run_command(readme_star, input: input)
+      == printed(["2,2450003,numbered,1,primary,0.000000,0.001078,"])
+  })
+}
+
 test "every cycle is counted from the reference cycle, in notes too" with scenarios {
   input = file_of(["2450250.503,0.001", "2450026.1,0.001", "2425001.0,0.01"])
   with_tool(() => {
