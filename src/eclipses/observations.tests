@@ -1,4 +1,6 @@
+import random
 import ../helpers { seen }
+import ./report
 
 const header = "time,uncertainty\n"
 const open_cell = "a quoted cell must end on its own line"
@@ -277,6 +279,29 @@ test "style, empty rows and other columns don't change what's read" (
   }
 
   expect parse(input) == expected
+}
+
+test "a report's header is refused however it's written, but not without one of its columns" (
+  style: Style,
+  others: List<Label>,
+  seed: u64,
+) {
+  missing = each("", "line", "status", "cycle", "type", "residual", "note")
+  var rng = random.new(seed), names = others.map(label => copy label.name)
+  for name in report.header.trim().split(',') {
+    if name != missing {
+      names.push(if rng.below(2) == 0 { name.upper_ascii() } else { " {name}" })
+    }
+  }
+
+  rng.shuffle(edit names)
+  expect refusal(style.row(names))
+    .starts_with(if missing == "" { "1: this is a report" } else { "accepted" })
+}
+
+test "a report's columns are counted once each, even if they're repeated" {
+  expect refusal("time,uncertainty,{report.header}").starts_with("1: this is a report")
+  expect refusal(report.header.replace("line", "note")) == "accepted"
 }
 
 type Spelling = bare | quoted | doubtful
