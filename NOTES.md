@@ -65,6 +65,7 @@ is a `repeat` row under its own line number, which names the line where that min
   the file, even if the column is ignored.
 - Column names ignore case, spaces around a cell are dropped, and rows of empty cells are skipped.
   Columns that are ignored may share a name.
+- A header with all of a report's columns is refused as a report, even if it names `time` twice.
 - Printed residuals and uncertainties are rounded half to even, from their values at 30 places.
   That's enough, though a value within 1e-30 of a tie can print as the tie does, and with
   `--places 30` an uncertainty is rounded down. Verdicts use the unrounded values.

@@ -61,6 +61,8 @@ prints:
   - A header that begins with #, as in `#,time,uncertainty`.
   - A row that isn't UTF-8.
   - A quote in an unquoted cell, as in `6" lens`. Write `"6"" lens"`.
+- A report isn't accepted as input. A header that names all eight of its columns refuses the file, in
+  any order, and with or without others. Give the original minima.
 - `--reference-cycle N` sets the reference cycle, a whole number of up to 30 digits. Every cycle that's
   printed is counted that way.
 - `-k` or `--multiple` sets the multiple (3 by default), and `--places` the decimal places (6).

@@ -1,6 +1,7 @@
 // Reads a CSV file of observed minima.
 import csv
 import eclipses { Minimum, Number, Uncertainty }
+import ./report
 
 pub data Observation {
   line: Int,
@@ -51,7 +52,7 @@ pub fn parse(input: [u8], are_weighed: Bool = false) -> List<Observation> {
 
     if step is :invalid(reason) { fail bad_row(rows, "{reason.message()}") }
     if not has_header and not rows.names.is_empty() {
-      for name in ["time", "uncertainty"] { _ = column(rows, name) }
+      check_header(rows)
       has_header = true
     }
 
@@ -118,13 +119,26 @@ fn bad_row(rows: csv.LineReader, problem: Str) -> BadInput {
   BadInput { line: rows.line, problem: "{problem}{hint}" }
 }
 
+fn check_header(rows: csv.LineReader) {
+  // A report has a time and an uncertainty too, but its uncertainty isn't the observed one.
+  if report.columns.all(name => rows.names.any(heading => is_named(heading, name))) {
+    fail BadInput {
+      line: rows.line,
+      problem: "this is a report, so give the original minima instead",
+    }
+  }
+
+  for name in ["time", "uncertainty"] { _ = column(rows, name) }
+}
+
+fn is_named(heading: Str, name: Str) -> Bool { heading.trim().equals_no_case_ascii(name) }
+
 fn column(rows: csv.LineReader, name: Str) -> Int {
-  if rows.names.count(heading => heading.trim().equals_no_case_ascii(name)) != 1 {
+  if rows.names.count(heading => is_named(heading, name)) != 1 {
     fail BadInput { line: rows.line, problem: "the header needs one column named {name}" }
   }
 
-  rows.names.find_where(heading => heading.trim().equals_no_case_ascii(name))
-    else panic("there's one")
+  rows.names.find_where(heading => is_named(heading, name)) else panic("there's one")
 }
 
 fn read_row(rows: csv.LineReader, is_weighed: Bool) -> Observation {

@@ -3,7 +3,11 @@ import csv
 import eclipses { Ephemeris, Places, Positive, Refinement, Timing, classify }
 import ./observations { Observation }
 
-pub const header = "line,time,status,cycle,type,residual,uncertainty,note\n"
+pub const columns: List<Text> = [
+  "line", "time", "status", "cycle", "type", "residual", "uncertainty", "note",
+]
+
+pub const header = columns.join(",") + "\n"
 
 // Returns the two lines above a refined report. The second has the options that give it again.
 pub fn preamble(refined: Refinement, minimum_count: Size) -> Text {
