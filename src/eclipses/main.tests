@@ -467,6 +467,78 @@ test "one time with two uncertainties is judged and weighed twice, in either ord
   })
 }
 
+fn warnings(lines: [Int]) -> Text {
+  lines
+    .map(line => "eclipses: warning: line {line} steers the fit, so check its time and its cycle\n")
+    .join("")
+}
+
+// The report has to have each of the `excerpts`.
+fn expect_warned(arguments: Str, input: Str, lines: [Int], excerpts: [Str]) {
+  with_tool(() => {
+    outcome = run_command("{arguments} --refine", input: input)
+    expect outcome.exit_code == 0 and outcome.stderr == warnings(lines)
+    for excerpt in excerpts { expect outcome.stdout.contains(excerpt) }
+    expect run_command(arguments, input: input).stderr == ""
+  })
+}
+
+test "a distant row that got the wrong number is named" with scenarios {
+  input = file_of([
+    "2450250.5,0.001",
+    "2450125.5,0.001",
+    "2449875.5,0.001",
+    "2350000.5,0.01",
+    "2445000.45,0.001",
+  ])
+  expect_warned(
+    readme_star,
+    input,
+    [5],
+    ["# refined from 5 of 5 minima; scatter 1.35\n", "\n5,2350000.5,numbered,-40000,secondary,"],
+  )
+}
+
+test "so is a row in MJD among Julian dates" with scenarios {
+  input = file_of(["2450250.5,0.001", "2437500.5,0.001", "2425000.5,0.001", "50500.0,0.001"])
+  expect_warned(readme_star.replace("0.00004", "2e-7"), input, [5], ["\n4,2425000.5,no-fit,"])
+}
+
+test "two rows check each other, unless one is marked as a repeat" with scenarios {
+  input = file_of([
+    "2450026.1,0.001",
+    "2450026.1,0.001",
+    "2452500.5,0.001",
+    "2452500.5,0.001",
+    "2450003,0.0001",
+  ])
+  if each(false, true) {
+    expect_warned(marking, input, [4, 6], ["# refined from 2 of 3 minima; scatter 0.00\n"])
+  } else {
+    expect_warned(readme_star, input, [6], ["# refined from 3 of 5 minima; scatter 0.00\n"])
+  }
+}
+
+test "a phase that's slightly off can make a good primary miss, with no warning" with scenarios {
+  input = file_of([
+    "2455000.5,0.001",
+    "2455001.51,0.001",
+    "2455004.01,0.001",
+    "2455006.51,0.001",
+    "2455009.01,0.001",
+  ])
+  expect_warned(
+    readme_star,
+    input,
+    [],
+    [
+      "# refined from 4 of 5 minima; scatter 0.06\n",
+      " --period=2.500004995 --period-uncertainty=0.00000032 ",
+      "\n2,2455000.5,no-fit,",
+    ],
+  )
+}
+
 test "a missing file is reported" with scenarios {
   with_tool(() => {
     expect run_command("{star()} x")
