@@ -82,6 +82,31 @@ def refine(given, minima):
     return "doesn't settle"
 
 
+def predicted_variance(given, others, position):
+    """Returns the squared standard error of the time at a position, by a fit of the others."""
+    reference = (given["reference-cycle"], given["reference-uncertainty"])
+    points = [(x, 1 / error**2) for x, error in others + [reference]]
+    weight = sum(w for _, w in points)
+    mean_x = sum(w * x for x, w in points) / weight
+    leverage = sum(w * (x - mean_x) ** 2 for x, w in points) + 1 / given["period-uncertainty"] ** 2
+    return 1 / weight + (position - mean_x) ** 2 / leverage
+
+
+def steering(given, minima, positions):
+    """Returns the indices of the rows that steer, by leaving each one out and fitting again."""
+    rows = {at: (x, Fraction(minima[at][1])) for at, x in enumerate(positions) if x is not None}
+    return [
+        at
+        for at, (x, error) in rows.items()
+        if predicted_variance(given, [rows[other] for other in rows if other != at], x) > error**2
+    ]
+
+
+def warnings(indices):
+    text = "eclipses: warning: line {} steers the fit, so check its time and its cycle\n"
+    return "".join(text.format(at + 2) for at in sorted(indices))
+
+
 def run(arguments, minima):
     text = "time,uncertainty\n" + "".join(f"{time},{error}\n" for time, error in minima)
     return subprocess.run([os.environ["PROGRAM"], *arguments], input=text, text=True, capture_output=True)
@@ -92,7 +117,8 @@ def check(options, minima):
     given = {name: Fraction(value) for name, value in options.items()}
     expected = refine(given, [(Fraction(time), Fraction(error)) for time, error in minima])
     done = run(arguments, minima)
-    shuffled = run(arguments, rng.sample(minima, len(minima)))
+    order = rng.sample(range(len(minima)), len(minima))
+    shuffled = run(arguments, [minima[at] for at in order])
     if isinstance(expected, str):
         outcomes[expected] += 1
         assert (done.returncode, done.stdout) == (4, "") and expected in done.stderr, done
@@ -114,6 +140,11 @@ def check(options, minima):
     assert [numbered.get(line) for line in range(2, len(minima) + 2)] == positions, done
     assert run(ephemeris.split()[1:], minima).stdout.splitlines() == report, done
     assert shuffled.stdout.splitlines()[:2] == [summary, ephemeris], shuffled
+
+    named = steering(given, minima, positions)
+    outcomes[["no row steers", "one steers", "several steer"][min(len(named), 2)]] += 1
+    assert done.stderr == warnings(named), (named, done)
+    assert shuffled.stderr == warnings(map(order.index, named)), (named, order, shuffled)
 
 
 for _ in range(400):
@@ -144,4 +175,4 @@ check(
     [("2445000.603", "0.005"), ("2450500.51", "0.005"), ("2450250.504", "0.001")],
 )
 
-assert len(outcomes) == 6, outcomes
+assert len(outcomes) == 9, outcomes
