@@ -30,6 +30,8 @@ is a `repeat` row under its own line number, which names the line where that min
     output, except that it adds one `repeat` row.
 14. Without `--mark-repeats`, no row is a repeat. The library never treats a minimum as one.
 15. No line is skipped as a comment above the header that would get a verdict below it.
+16. Just the rows that steer the last fit are named, whatever the order of the rows. A warning changes
+    neither the report nor the exit code.
 
 ## Other rules
 - The errors of the reference time and the period that a user gives are independent.
@@ -71,6 +73,8 @@ is a `repeat` row under its own line number, which names the line where that min
   `--places 30` an uncertainty is rounded down. Verdicts use the unrounded values.
 - A fit's weights are rounded down, to 60 significant digits or more. The rest of it is exact until
   its results are rounded, so only a tie that hangs on the weights' last digits may go either way.
+  That includes a tie over whether a row steers.
+- Warnings are printed before the report, so they appear even if its reader stops early.
 - The scatter is printed half to even, from its value at 30 places.
 - Refining succeeds if the 100th fit settles. A value that its option would refuse ends it at once,
   even if a later fit might have mended that.

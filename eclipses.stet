@@ -99,7 +99,11 @@ pub fn refine(given: Ephemeris, minima: [Minimum], multiple: Positive) -> Refine
 
   // It's the fit of the given ephemeris and just the minima that the result itself numbers.
   claim if succeeds {
-    fit(given, numbered(result.ephemeris, minima, multiple)) == result
+    used = numbered(result.ephemeris, minima, multiple)
+    last = fit(given, used)
+    result.ephemeris == last.ephemeris
+      and result.scatter == last.scatter
+      and result.numbered_count == used.size
   }
 
   claim if succeeds {
@@ -118,7 +122,15 @@ pub fn refine(given: Ephemeris, minima: [Minimum], multiple: Positive) -> Refine
     // An earlier fit is no measurement, so each one starts from the given ephemeris.
     fitted = fit(given, rows)
     renumbered = numbered(fitted.ephemeris, minima, multiple)
-    if renumbered == rows { return fitted }
+    if renumbered == rows {
+      return Refinement {
+        ephemeris: fitted.ephemeris,
+        numbered_count: rows.size,
+        scatter: fitted.scatter,
+        steering: refinement.steering(given, rows, fitted.line),
+      }
+    }
+
     if renumbered.is_empty() { fail RefineError.nothing_numbered(earlier_fits + 1) }
     rows = renumbered
   }
@@ -130,19 +142,23 @@ fn numbered(ephemeris: Ephemeris, minima: [Minimum], multiple: Positive) -> List
   claim result.size
     == minima.count(minimum => classify(ephemeris, minimum, multiple) is :numbered(_))
   claim every row in result {
-    minima.has(row.minimum)
+    minima.get(row.index) == row.minimum
       and classify(ephemeris, row.minimum, multiple) is :numbered(timing)
       and timing.eclipse == row.eclipse
   }
 
-  claim every minimum in minima {
+  claim every index, minimum in minima {
     if classify(ephemeris, minimum, multiple) is :numbered(timing) {
-      result.has(Numbered { minimum, eclipse: timing.eclipse })
+      result.has(Numbered { index, minimum, eclipse: timing.eclipse })
     }
   }
 
-  minima.filter_map(minimum => {
-    :numbered(timing) = classify(ephemeris, minimum, multiple) else return none
-    Numbered { minimum, eclipse: timing.eclipse }
-  })
+  var rows = List<Numbered>()
+  for index, minimum in minima {
+    if classify(ephemeris, minimum, multiple) is :numbered(timing) {
+      rows.push(Numbered { index, minimum, eclipse: timing.eclipse })
+    }
+  }
+
+  rows
 }

@@ -22,6 +22,10 @@ fn Quantity.run(self) -> Integer {
   if self is :time_at(position) { position.units } else { scale() }
 }
 
+fn Measurement.weight(self, weight_scale: Integer) -> Integer {
+  floor_div(weight_scale, @uncertainty.units.mul(@uncertainty.units))
+}
+
 // Each is the weighted sum of the product that it names.
 data Sums {
   level_level: Integer = Integer.from_int(0),
@@ -52,8 +56,7 @@ fn Sums.of(measurements: [Measurement], weight_scale: Integer) -> Sums {
     // The sums are those of the measurements so far.
     invariant sums.totals() == totals_of(measurements[..at], weight_scale.value())
 
-    uncertainty = measurement.uncertainty.units
-    weight = floor_div(weight_scale, uncertainty.mul(uncertainty))
+    weight = measurement.weight(weight_scale)
     prove weight.value() == weight_of(measurement, weight_scale.value())
     proof misfit.one_more(measurements, weight_scale.value(), at)
     sums = sums.plus(measurement, weight)
@@ -90,6 +93,16 @@ fn Sums.intercept(self) -> Integer { @run_run.mul(@level_value).sub(@level_run.m
 
 fn Sums.slope(self) -> Integer {
   @level_level.mul(@run_value).sub(@level_run.mul(@level_value))
+}
+
+// This is the variance of a prediction, once it's multiplied by `weight_scale` / determinant.
+fn Sums.spread(self, quantity: Quantity) -> Integer {
+  (level, run) = (quantity.level(), quantity.run())
+  @run_run
+    .mul(level)
+    .mul(level)
+    .sub(@level_run.mul(level).mul(run).mul_int(2))
+    .add(@level_level.mul(run).mul(run))
 }
 
 // Each weight is `weight_scale` / uncertainty², rounded down.
@@ -167,11 +180,7 @@ pub fn Line.estimate(self, quantity: Quantity) -> Estimate {
 
   (level, run) = (quantity.level(), quantity.run())
   value = @sums.intercept().mul(level).add(@sums.slope().mul(run))
-  spread = @sums.run_run
-    .mul(level)
-    .mul(level)
-    .sub(@sums.level_run.mul(level).mul(run).mul_int(2))
-    .add(@sums.level_level.mul(run).mul(run))
+  spread = @sums.spread(quantity)
   denominator = @sums.determinant()
   prove spread.value() == @sums.totals().form(-run.value(), level.value())
   proof misfit.form_is_never_negative(@sums.totals(), -run.value(), level.value())
@@ -179,6 +188,14 @@ pub fn Line.estimate(self, quantity: Quantity) -> Estimate {
     value: Ratio { numerator: value, denominator },
     variance: Ratio { numerator: spread.mul(@weight_scale), denominator },
   }
+}
+
+// Whether the line's other measurements would predict this one with a standard error that's larger
+// than its own uncertainty. That's so just when its leverage is over a half, so nothing is
+// refitted. Its weight is rounded as it was in the fit, so that two equal measurements still tie.
+pub fn Line.is_steered_by(self, measurement: Measurement) -> Bool {
+  leverage = measurement.weight(@weight_scale).mul(@sums.spread(measurement.quantity))
+  leverage.mul_int(2).compare(@sums.determinant()) > 0
 }
 
 // The sum of (residual / uncertainty)² over all of the measurements.

@@ -12,6 +12,9 @@ pub data Refinement {
   ephemeris: Ephemeris,
   numbered_count: Size,  // how many minima it was fitted to
   scatter: Number,       // sqrt(chi-squared / numbered_count), rounded in its 30th place
+  // The indices of the minima that steer the fit, in order. All its other measurements together
+  // would predict such a minimum with a standard error that's larger than its own uncertainty.
+  steering: List<Size>,
 }
 
 // The values of an ephemeris that a fit gives.
@@ -46,7 +49,10 @@ pub RefineError is Shown {
   }
 }
 
-pub data Numbered { minimum: Minimum, eclipse: Eclipse }
+// The index is the minimum's place among all that were given.
+pub data Numbered { index: Size, minimum: Minimum, eclipse: Eclipse }
+
+pub data Fit { line: Line, ephemeris: Ephemeris, scatter: Number }
 
 pub spec fn is_weighable(ephemeris: Ephemeris) -> Bool {
   ephemeris.reference_uncertainty.units.value() > 0
@@ -81,7 +87,7 @@ pub fn check_weighable(given: Ephemeris, minima: [Minimum]) {
 }
 
 // Makes one fit.
-pub fn fit(given: Ephemeris, rows: [Numbered]) -> Refinement {
+pub fn fit(given: Ephemeris, rows: [Numbered]) -> Fit {
   proved require rows.size > 0, is_weighable(given)
   proved require every row in rows { row.minimum.uncertainty.units.value() > 0 }
   claim succeeds or fails :too_many_digits(_) or fails :period_not_positive
@@ -89,7 +95,6 @@ pub fn fit(given: Ephemeris, rows: [Numbered]) -> Refinement {
     is_quotable(result.ephemeris)
       and is_weighable(result.ephemeris)
       and result.ephemeris.secondary_phase == given.secondary_phase
-      and result.numbered_count == rows.size
   }
 
   line = Line.fit(measurements(given, rows)) else panic("a time and a period fix a line")
@@ -105,7 +110,8 @@ pub fn fit(given: Ephemeris, rows: [Numbered]) -> Refinement {
   )
   (period, period_uncertainty) =
     quote(widened(line.estimate(:period), scatter_squared), :period, :period_uncertainty)
-  Refinement {
+  Fit {
+    line,
     ephemeris: Ephemeris {
       reference,
       reference_uncertainty,
@@ -114,11 +120,17 @@ pub fn fit(given: Ephemeris, rows: [Numbered]) -> Refinement {
       secondary_phase: given.secondary_phase,
       reference_cycle,
     },
-    numbered_count: rows.size,
     scatter: Number {
       units: scatter_squared.times(Ratio.whole(scale().mul(scale()))).nearest_root(),
     },
   }
+}
+
+// Returns the indices of the rows that steer the line that was fitted to them.
+pub fn steering(given: Ephemeris, rows: [Numbered], line: Line) -> List<Size> {
+  rows
+    .filter(row => line.is_steered_by(measurement(given, row.minimum, row.eclipse)))
+    .map(row => row.index)
 }
 
 fn measurements(given: Ephemeris, rows: [Numbered]) -> List<Measurement> {
@@ -143,12 +155,8 @@ fn measurements(given: Ephemeris, rows: [Numbered]) -> List<Measurement> {
     and result[rows.size + 1].uncertainty == given.period_uncertainty
 
   reference = Minimum { time: given.reference, uncertainty: given.reference_uncertainty }
-  var all = rows.map(row => measurement(given, row))
-  all.push(measurement(given, Numbered {
-    minimum: reference,
-    eclipse: Eclipse.primary(given.reference_cycle),
-  }))
-
+  var all = rows.map(row => measurement(given, row.minimum, row.eclipse))
+  all.push(measurement(given, reference, Eclipse.primary(given.reference_cycle)))
   all.push(Measurement {
     quantity: :period,
     value: given.period,
@@ -158,18 +166,14 @@ fn measurements(given: Ephemeris, rows: [Numbered]) -> List<Measurement> {
   all
 }
 
-fn measurement(given: Ephemeris, row: Numbered) -> Measurement {
-  start = row.eclipse.cycle.mul(scale())
-  units = if row.eclipse.kind is :secondary {
-    start.add(given.secondary_phase.units)
-  } else {
-    start
-  }
+fn measurement(given: Ephemeris, minimum: Minimum, eclipse: Eclipse) -> Measurement {
+  start = eclipse.cycle.mul(scale())
+  units = if eclipse.kind is :secondary { start.add(given.secondary_phase.units) } else { start }
 
   Measurement {
     quantity: :time_at(Number { units }),
-    value: row.minimum.time,
-    uncertainty: row.minimum.uncertainty,
+    value: minimum.time,
+    uncertainty: minimum.uncertainty,
   }
 }
 

@@ -44,7 +44,25 @@ test "a row that's repeated counts each time" {
     ephemeris: ephemeris_of(("2450000.003", "0.001"), ("2", "0.01")),
     numbered_count: 3,
     scatter: exact("1"),
+    steering: [],
   }
+}
+
+test "a minimum that steers is given by its index among all the minima" {
+  given = Ephemeris { ..one_season(), period_uncertainty: exact("2e-7") }
+  minima = ["2450250.5", "2437500.5", "2425000.5", "50500.0"].map(time => seen(time, "0.001"))
+  expect refine(given, minima, exact("3")).steering == [3]
+}
+
+test "a tie doesn't steer, and the least bit less uncertainty does" {
+  // With the reference, the others predict the reference time to 0.0003.
+  (given, others) = each(
+    (star("0.0003", "0.001"), List<Minimum>()),
+    (star("0.0006", "0.0001"), List.filled(3, seen("2450000", "0.0006"))),
+  )
+  (tie, sharper) = (seen("2450000", "0.0003"), seen("2450000", "0.0002{"9".repeat(26)}"))
+  expect refine(given, others + [tie], exact("3")).steering.is_empty()
+  expect refine(given, others + [sharper], exact("3")).steering == [others.size]
 }
 
 test "an uncertainty of 0 is refused, even in a minimum that fits nothing" {
@@ -77,7 +95,7 @@ test "the 100th fit may settle, but there's no 101st" {
 }
 
 test "a period that's fitted below 0, or rounds to 0, is refused" {
-  backward = Numbered { minimum: seen("2449999", "0.001"), eclipse: primary(1) }
+  backward = Numbered { index: 0, minimum: seen("2449999", "0.001"), eclipse: primary(1) }
   expect fit(star("0.001", "1"), [backward]) fails :period_not_positive
   expect refine(star("1", "1000"), [seen("2450000", "1")], exact("1e-4")) fails :period_not_positive
 }
@@ -120,24 +138,31 @@ fn outcome(given: Ephemeris, minima: [Minimum], multiple: Positive) -> (Refineme
   (refine(given, minima, multiple) catch e { return (none, e) }, none)
 }
 
-test "the order of the minima changes nothing" (archive: Archive, seed: u64) {
+test "the order of the minima changes only their indices" (archive: Archive, seed: u64) {
   minima = archive.map(drawn => drawn.minimum())
-  var shuffled = copy minima, rng = random.new(seed)
-  rng.shuffle(edit shuffled)
-  expect outcome(one_season(), shuffled, exact("3")) == outcome(one_season(), minima, exact("3"))
+  var order = List.filled_by(minima.size, index => Size(index)), rng = random.new(seed)
+  rng.shuffle(edit order)
+  var shuffled = outcome(one_season(), order.map(index => minima[index]), exact("3"))
+  if edit shuffled.0 is some(refined) {
+    refined.steering = refined.steering.map(index => order[index]).sorted()
+  }
+
+  expect shuffled == outcome(one_season(), minima, exact("3"))
 }
 
 test "the result is the fit of just the minima that it numbers" (archive: Archive) {
   minima = archive.map(drawn => drawn.minimum())
   refined = outcome(one_season(), minima, exact("3")).0 else return
   var rows = List<Numbered>()
-  for minimum in minima {
+  for index, minimum in minima {
     if classify(refined.ephemeris, minimum, exact("3")) is :numbered(timing) {
-      rows.push(Numbered { minimum, eclipse: timing.eclipse })
+      rows.push(Numbered { index, minimum, eclipse: timing.eclipse })
     }
   }
 
-  expect fit(one_season(), rows) == refined
+  fitted = fit(one_season(), rows)
+  expect (refined.ephemeris, refined.scatter) == (fitted.ephemeris, fitted.scatter)
+  expect refined.numbered_count == rows.size
 }
 
 test "another reference cycle only shifts the new one" (archive: Archive, first: i128) {

@@ -75,12 +75,14 @@ fn main() {
     }
 
     Console.print("{refined.ephemeris.reference_cycle} {refined.numbered_count} {refined.scatter}")
+    Console.print("steering {refined.steering}")
   }
 }
 END
 stet run src/main.stet > out
 diff - out <<'END'
 -6 1 0
+steering [0]
 minimum 0
 can't refine: the given ephemeris numbers no minimum
 END

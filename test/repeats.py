@@ -2,6 +2,7 @@
 """Compares --mark-repeats with a plain run on the same file, once its repeats are blanked out."""
 import os
 import random
+import re
 import subprocess
 from collections import Counter
 from decimal import Decimal
@@ -35,6 +36,11 @@ def verdicts(minima, rows):
     return Counter((minima[int(line) - 2], *cells) for line, *cells in rows if cells[1] != "repeat")
 
 
+def by_minimum(minima, message):
+    """Returns the message's lines, with each line number replaced by the minimum that's there."""
+    return Counter(re.sub(r"line (\d+)", lambda found: str(minima[int(found[1]) - 2]), message).splitlines())
+
+
 def check(options, minima):
     marking = [*star, *options, "--mark-repeats"]
     code, message, top, rows = run(marking, minima)
@@ -51,10 +57,12 @@ def check(options, minima):
     added = [repeat_row(len(minima) + 2, copy, minima)] if code == 0 else []
     assert run(marking, minima + [copy]) == (code, message, top, rows + added), (minima, copy)
 
-    # The order of the rows changes neither the ephemeris nor any minimum's verdict.
+    # The order of the rows doesn't change the ephemeris, any minimum's verdict or which ones steer.
     shuffled = rng.sample(minima, len(minima))
-    *same, moved = run(marking, shuffled)
-    assert same == plain and verdicts(shuffled, moved) == verdicts(minima, rows), (minima, shuffled)
+    moved_code, moved_message, moved_top, moved = run(marking, shuffled)
+    assert (moved_code, moved_top) == (code, top), (minima, shuffled)
+    assert by_minimum(shuffled, moved_message) == by_minimum(minima, message), (minima, shuffled)
+    assert verdicts(shuffled, moved) == verdicts(minima, rows), (minima, shuffled)
 
     if "--refine" in options and code == 0:
         assert run(["--mark-repeats", *top[1].split()[1:]], minima) == (0, "", top[2:], rows), minima

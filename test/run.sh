@@ -37,6 +37,15 @@ if [ -c /dev/full ]; then
   grep -q 'the output is incomplete' complaint
 fi
 
+# A warning that can't be written changes neither the report nor the exit code.
+printf 'time,uncertainty\n2450003,0.0001\n' > sharp.csv
+eclipses --refine sharp.csv > expected 2> complaint
+[ "$(cat complaint)" = 'eclipses: warning: line 2 steers the fit, so check its time and its cycle' ]
+if [ -c /dev/full ]; then
+  eclipses --refine sharp.csv > out 2> /dev/full
+  diff expected out
+fi
+
 # Far more minima than any one star has, each 0.001 late for one of cycles -1000 to 999.
 awk 'BEGIN {
   print "time,uncertainty"

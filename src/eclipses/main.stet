@@ -74,6 +74,14 @@ fn main() -> u8 {
       return io.report(4, "eclipses: {system.unquoted_line(e.text())}")
     }
 
+    // These come before the report, since a reader that closes the pipe ends the command.
+    lines = repeats.counted_lines(observed)
+    for index in refined.steering {
+      Log.line(
+        "eclipses: warning: line {lines[index]} steers the fit, so check its time and its cycle"
+      )
+    }
+
     chosen.ephemeris = refined.ephemeris
     preamble = report.preamble(refined, minima.size)
   }

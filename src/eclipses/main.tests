@@ -212,11 +212,27 @@ test "the reference cycle may have 30 digits, and either sign" with scenarios {
   })
 }
 
+fn warnings(lines: [Int]) -> Text {
+  lines
+    .map(line => "eclipses: warning: line {line} steers the fit, so check its time and its cycle\n")
+    .join("")
+}
+
 // The ephemeris that's printed has to give the same rows by itself.
-fn expect_refined(options: Str, input: Str, summary: Str, ephemeris: Str, rows: [Str]) {
+fn expect_refined(
+  options: Str,
+  input: Str,
+  summary: Str,
+  ephemeris: Str,
+  rows: [Str],
+  steering: [Int],
+) {
   with_tool(() => {
-    expect run_command("{readme_star} {options}", input: input)
-      == CommandResult { stdout: "# refined from {summary}\n# {ephemeris}\n{printed(rows).stdout}" }
+    expect run_command("{readme_star} {options}", input: input) == CommandResult {
+      stdout: "# refined from {summary}\n# {ephemeris}\n{printed(rows).stdout}",
+      stderr: warnings(steering),
+    }
+
     expect run_command(ephemeris, input: input) == printed(rows)
   })
 }
@@ -238,7 +254,7 @@ test "refining steps outward to a minimum that was ambiguous" with scenarios {
     "5,2425000.21,numbered,-10000,primary,-0.000093,0.010957,",
     "6,2350000.34,numbered,-40000,secondary,-0.000255,0.026824,",
   ]
-  expect_refined("--refine", input, "4 of 5 minima; scatter 0.42", ephemeris, rows)
+  expect_refined("--refine", input, "4 of 5 minima; scatter 0.42", ephemeris, rows, [6])
 }
 
 test "a scatter above 1 widens the uncertainties" with scenarios {
@@ -256,7 +272,7 @@ test "a scatter above 1 widens the uncertainties" with scenarios {
     "4,2450750.508,numbered,300,primary,0.002714,0.001494,",
     "5,2451001.506,numbered,400,secondary,-0.001037,0.001806,",
   ]
-  expect_refined("--refine", input, "4 of 4 minima; scatter 2.03", ephemeris, rows)
+  expect_refined("--refine", input, "4 of 4 minima; scatter 2.03", ephemeris, rows, [5])
 }
 
 test "a bad timing loses its number, and its weight" with scenarios {
@@ -276,7 +292,7 @@ test "a bad timing loses its number, and its weight" with scenarios {
     "5,2449500.494,numbered,-200,primary,-0.000038,0.001222,",
     "6,2450750.496,no-fit,,,,,nearest: primary in cycle 300; residual -0.012943 +/- 0.002234",
   ]
-  expect_refined("--refine", input, "4 of 5 minima; scatter 0.37", ephemeris, rows)
+  expect_refined("--refine", input, "4 of 5 minima; scatter 0.37", ephemeris, rows, [])
 }
 
 test "a tie for the new reference cycle goes to the later" with scenarios {
@@ -290,6 +306,7 @@ test "a tie for the new reference cycle goes to the later" with scenarios {
     "1 of 1 minima; scatter 0.00",
     ephemeris,
     rows,
+    [2],
   )
 }
 
@@ -420,6 +437,7 @@ test "a repeat is neither weighed nor counted, but only with the option" with sc
   with_tool(() => {
     expect run_command("{marking} --refine", input: input) == CommandResult {
       stdout: "# refined from 4 of 4 minima; scatter 2.03\n# {ephemeris}\n{expected.stdout}",
+      stderr: warnings([6]),
     }
 
     expect run_command("--mark-repeats {ephemeris}", input: input) == expected
@@ -467,12 +485,6 @@ test "one time with two uncertainties is judged and weighed twice, in either ord
   })
 }
 
-fn warnings(lines: [Int]) -> Text {
-  lines
-    .map(line => "eclipses: warning: line {line} steers the fit, so check its time and its cycle\n")
-    .join("")
-}
-
 // The report has to have each of the `excerpts`.
 fn expect_warned(arguments: Str, input: Str, lines: [Int], excerpts: [Str]) {
   with_tool(() => {
@@ -517,6 +529,11 @@ test "two rows check each other, unless one is marked as a repeat" with scenario
   } else {
     expect_warned(readme_star, input, [6], ["# refined from 3 of 5 minima; scatter 0.00\n"])
   }
+}
+
+test "a warning gives the file's line, whatever is skipped above it" with scenarios {
+  input = "# Algol\n" + file_of(["", "2425001.0,0.5", "# clouds", ",", "2450003,0.0001"])
+  expect_warned(readme_star, input, [7], ["\n7,2450003,numbered,"])
 }
 
 test "a phase that's slightly off can make a good primary miss, with no warning" with scenarios {

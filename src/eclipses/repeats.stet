@@ -49,6 +49,11 @@ pub fn counted(observed: [Observation]) -> List<Minimum> {
   observed.filter_map(row => if row.repeat_of is none { row.minimum } else { none })
 }
 
+// Returns the line of each minimum that `counted` returns.
+pub fn counted_lines(observed: [Observation]) -> List<Int> {
+  observed.filter_map(row => if row.repeat_of is none { row.line } else { none })
+}
+
 // A copy of a row at the end is a repeat, and changes neither the other marks nor what's refined.
 pub fn copy_changes_nothing(take observed: List<Observation>, added: Observation) -> Bool {
   require observed.any(row => row.minimum == added.minimum)
