@@ -6,6 +6,7 @@ import big { Integer }
 import ./src/candidates { fits, loses_count }
 import ./src/cycles
 import ./src/ephemeris
+import ./src/misfit { steers }
 import ./src/number
 import ./src/refinement { Numbered, check_weighable, fit, is_quotable, is_weighable, max_fits }
 
@@ -106,6 +107,21 @@ pub fn refine(given: Ephemeris, minima: [Minimum], multiple: Positive) -> Refine
       and result.numbered_count == used.size
   }
 
+  // It names just the numbered minima that steer that fit, once each and in order.
+  claim if succeeds {
+    used = numbered(result.ephemeris, minima, multiple)
+    measured = refinement.measurements(given, used)
+    weight_scale = fit(given, used).line.weight_scale.value()
+    every index: Size {
+      result.steering.has(index)
+        == any at, row in used { row.index == index and steers(measured, weight_scale, at) }
+    }
+  }
+
+  claim if succeeds {
+    every at in 1..result.steering.size { result.steering[at - 1] < result.steering[at] }
+  }
+
   claim if succeeds {
     is_quotable(result.ephemeris) and result.ephemeris.secondary_phase == given.secondary_phase
   }
@@ -141,6 +157,7 @@ pub fn refine(given: Ephemeris, minima: [Minimum], multiple: Positive) -> Refine
 fn numbered(ephemeris: Ephemeris, minima: [Minimum], multiple: Positive) -> List<Numbered> {
   claim result.size
     == minima.count(minimum => classify(ephemeris, minimum, multiple) is :numbered(_))
+  claim refinement.is_in_order(result)
   claim every row in result {
     minima.get(row.index) == row.minimum
       and classify(ephemeris, row.minimum, multiple) is :numbered(timing)

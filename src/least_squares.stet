@@ -2,7 +2,7 @@
 // each by itself, so the sums are exact and the order of the measurements can't matter.
 import big { Integer }
 import ./ephemeris { Positive, one, squared }
-import ./misfit { Totals, Trial, predicted, term_of, totals_of, weight_of }
+import ./misfit { Totals, Trial, predicted, steers, term_of, totals_of, weight_of }
 import ./number { Number, scale }
 import ./quadratic { floor_div }
 import ./rounding { Estimate, Ratio }
@@ -23,6 +23,9 @@ fn Quantity.run(self) -> Integer {
 }
 
 fn Measurement.weight(self, weight_scale: Integer) -> Integer {
+  proved require weight_scale.value() > 0
+  claim result.value() == weight_of(self, weight_scale.value())
+
   floor_div(weight_scale, @uncertainty.units.mul(@uncertainty.units))
 }
 
@@ -57,7 +60,6 @@ fn Sums.of(measurements: [Measurement], weight_scale: Integer) -> Sums {
     invariant sums.totals() == totals_of(measurements[..at], weight_scale.value())
 
     weight = measurement.weight(weight_scale)
-    prove weight.value() == weight_of(measurement, weight_scale.value())
     proof misfit.one_more(measurements, weight_scale.value(), at)
     sums = sums.plus(measurement, weight)
   }
@@ -97,6 +99,8 @@ fn Sums.slope(self) -> Integer {
 
 // This is the variance of a prediction, once it's multiplied by `weight_scale` / determinant.
 fn Sums.spread(self, quantity: Quantity) -> Integer {
+  claim result.value() == @totals().form(-quantity.run().value(), quantity.level().value())
+
   (level, run) = (quantity.level(), quantity.run())
   @run_run
     .mul(level)
@@ -106,7 +110,7 @@ fn Sums.spread(self, quantity: Quantity) -> Integer {
 }
 
 // Each weight is `weight_scale` / uncertainty², rounded down.
-pub type Line { sums: Sums, weight_scale: Integer }
+pub type Line { sums: Sums, pub readonly weight_scale: Integer }
   claim @weight_scale.value() > 0 and @sums.totals().level_level > 0
   claim @sums.totals().determinant() > 0 and @sums.totals().leftover() >= 0
 
@@ -182,7 +186,6 @@ pub fn Line.estimate(self, quantity: Quantity) -> Estimate {
   value = @sums.intercept().mul(level).add(@sums.slope().mul(run))
   spread = @sums.spread(quantity)
   denominator = @sums.determinant()
-  prove spread.value() == @sums.totals().form(-run.value(), level.value())
   proof misfit.form_is_never_negative(@sums.totals(), -run.value(), level.value())
   Estimate {
     value: Ratio { numerator: value, denominator },
@@ -222,6 +225,14 @@ pub proof fn no_line_fits_better(measurements: [Measurement], other: Trial) {
   if Line.fit(measurements) is some(line) {
     misfit.solution_is_least(measurements, line.weight_scale.value(), line.sums.totals(), other)
   }
+}
+
+// `is_steered_by` gives the same answer as leaving the measurement out and fitting again.
+pub proof fn steering_needs_no_refit(measurements: [Measurement], line: Line, at: Int) {
+  require 0 <= at < measurements.size, Line.fit(measurements) == line
+  claim line.is_steered_by(measurements[at]) == steers(measurements, line.weight_scale.value(), at)
+
+  misfit.steers_by_leverage(measurements, line.weight_scale.value(), at)
 }
 
 pub proof fn order_is_ignored(a: [Measurement], b: [Measurement]) {

@@ -109,6 +109,18 @@ spec fn Totals.misfit(self, trial: Trial) -> Int {
     + @value_value * squared(trial.divisor)
 }
 
+// Whether a fit of all the other measurements would predict the one at `at` with a larger variance
+// than its own. Theirs is `weight_scale` × spread / determinant, and its is `weight_scale` /
+// weight.
+pub spec fn steers(measurements: [Measurement], weight_scale: Int, at: Int) -> Bool {
+  require 0 <= at < measurements.size
+
+  measured = measurements[at]
+  others = totals_of(measurements.without(at), weight_scale)
+  spread = others.form(-term_of(measured, :run), term_of(measured, :level))
+  spread * weight_of(measured, weight_scale) > others.determinant()
+}
+
 // ## Lemmas
 
 internal proof fn weight_is_large(measured: Measurement, root: Int) {
@@ -132,6 +144,68 @@ internal proof fn one_more(measurements: [Measurement], weight_scale: Int, at: I
       term_of(next, :run),
       term_of(next, :value),
     )
+}
+
+proof fn total_without(measurements: [Measurement], weight_scale: Int, at: Int, a: Term, b: Term) {
+  require 0 <= at < measurements.size
+
+  spec left_out = measurements[at]
+  claim total(measurements, weight_scale, a, b)
+    == total(measurements.without(at), weight_scale, a, b)
+      + weight_of(left_out, weight_scale) * term_of(left_out, a) * term_of(left_out, b)
+
+  sum_without(
+    measurements,
+    at,
+    measured => weight_of(measured, weight_scale) * term_of(measured, a) * term_of(measured, b),
+  )
+}
+
+proof fn one_fewer(measurements: [Measurement], weight_scale: Int, at: Int) {
+  require 0 <= at < measurements.size
+
+  spec left_out = measurements[at]
+  claim totals_of(measurements, weight_scale)
+    == totals_of(measurements.without(at), weight_scale).plus(
+      weight_of(left_out, weight_scale),
+      term_of(left_out, :level),
+      term_of(left_out, :run),
+      term_of(left_out, :value),
+    )
+
+  total_without(measurements, weight_scale, at, :level, :level)
+  total_without(measurements, weight_scale, at, :level, :run)
+  total_without(measurements, weight_scale, at, :run, :run)
+  total_without(measurements, weight_scale, at, :level, :value)
+  total_without(measurements, weight_scale, at, :run, :value)
+  total_without(measurements, weight_scale, at, :value, :value)
+}
+
+// A measurement leaves its own spread as it was, and adds that to the determinant, by its weight.
+proof fn own_spread(others: Totals, weight: Int, level: Int, run: Int, value: Int) {
+  spec all = others.plus(weight, level, run, value)
+  claim all.form(-run, level) == others.form(-run, level)
+  claim all.determinant() == others.determinant() + weight * others.form(-run, level)
+}
+
+internal proof fn steers_by_leverage(measurements: [Measurement], weight_scale: Int, at: Int) {
+  require 0 <= at < measurements.size
+
+  spec all = totals_of(measurements, weight_scale)
+  spec weight = weight_of(measurements[at], weight_scale)
+  spec level = term_of(measurements[at], :level)
+  spec run = term_of(measurements[at], :run)
+  claim steers(measurements, weight_scale, at)
+    == (2 * weight * all.form(-run, level) > all.determinant())
+
+  one_fewer(measurements, weight_scale, at)
+  own_spread(
+    totals_of(measurements.without(at), weight_scale),
+    weight,
+    level,
+    run,
+    term_of(measurements[at], :value),
+  )
 }
 
 internal proof fn totals_ignore_order(

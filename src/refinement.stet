@@ -2,6 +2,7 @@
 import big { Integer }
 import ./ephemeris { Eclipse, Ephemeris, Minimum, Positive, one }
 import ./least_squares { Line, Measurement }
+import ./misfit { steers }
 import ./number { Number, is_within_limit, scale }
 import ./rounding { Estimate, Ratio }
 
@@ -54,6 +55,12 @@ pub data Numbered { index: Size, minimum: Minimum, eclipse: Eclipse }
 
 pub data Fit { line: Line, ephemeris: Ephemeris, scatter: Number }
 
+pub spec fn is_in_order(rows: [Numbered]) -> Bool {
+  every later in 0..rows.size {
+    every at in 0..later { rows[at].index < rows[later].index }
+  }
+}
+
 pub spec fn is_weighable(ephemeris: Ephemeris) -> Bool {
   ephemeris.reference_uncertainty.units.value() > 0
     and ephemeris.period_uncertainty.units.value() > 0
@@ -95,6 +102,7 @@ pub fn fit(given: Ephemeris, rows: [Numbered]) -> Fit {
     is_quotable(result.ephemeris)
       and is_weighable(result.ephemeris)
       and result.ephemeris.secondary_phase == given.secondary_phase
+      and Line.fit(measurements(given, rows)) == result.line
   }
 
   line = Line.fit(measurements(given, rows)) else panic("a time and a period fix a line")
@@ -128,12 +136,30 @@ pub fn fit(given: Ephemeris, rows: [Numbered]) -> Fit {
 
 // Returns the indices of the rows that steer the line that was fitted to them.
 pub fn steering(given: Ephemeris, rows: [Numbered], line: Line) -> List<Size> {
-  rows
-    .filter(row => line.is_steered_by(measurement(given, row.minimum, row.eclipse)))
-    .map(row => row.index)
+  proved require is_weighable(given)
+  proved require every row in rows { row.minimum.uncertainty.units.value() > 0 }
+  proved require Line.fit(measurements(given, rows)) == line
+  claim every index: Size {
+    result.has(index) == any at, row in rows {
+      row.index == index and steers(measurements(given, rows), line.weight_scale.value(), at)
+    }
+  }
+
+  claim if is_in_order(rows) {
+    every at in 1..result.size { result[at - 1] < result[at] }
+  }
+
+  measured = measurements(given, rows)
+  var indices = List<Size>()
+  for at, row in rows {
+    proof least_squares.steering_needs_no_refit(measured, line, at)
+    if line.is_steered_by(measured[at]) { indices.push(row.index) }
+  }
+
+  indices
 }
 
-fn measurements(given: Ephemeris, rows: [Numbered]) -> List<Measurement> {
+pub fn measurements(given: Ephemeris, rows: [Numbered]) -> List<Measurement> {
   proved require is_weighable(given)
   proved require every row in rows { row.minimum.uncertainty.units.value() > 0 }
   claim result.size == rows.size + 2

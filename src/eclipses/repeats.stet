@@ -51,6 +51,11 @@ pub fn counted(observed: [Observation]) -> List<Minimum> {
 
 // Returns the line of each minimum that `counted` returns.
 pub fn counted_lines(observed: [Observation]) -> List<Int> {
+  claim result.size == counted(observed).size
+  claim every at, minimum in counted(observed) {
+    observed.has(Observation { line: result[at], minimum })
+  }
+
   observed.filter_map(row => if row.repeat_of is none { row.line } else { none })
 }
 
