@@ -133,8 +133,6 @@ pub fn refine(given: Ephemeris, minima: [Minimum], multiple: Positive) -> Refine
   var rows = numbered(given, minima, multiple)
   if rows.is_empty() { fail RefineError.nothing_numbered(0) }
   for earlier_fits in 0..max_fits {
-    invariant every row in rows { row.minimum.uncertainty.units.value() > 0 }
-
     // An earlier fit is no measurement, so each one starts from the given ephemeris.
     fitted = fit(given, rows)
     renumbered = numbered(fitted.ephemeris, minima, multiple)

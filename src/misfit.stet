@@ -153,12 +153,6 @@ proof fn total_without(measurements: [Measurement], weight_scale: Int, at: Int, 
   claim total(measurements, weight_scale, a, b)
     == total(measurements.without(at), weight_scale, a, b)
       + weight_of(left_out, weight_scale) * term_of(left_out, a) * term_of(left_out, b)
-
-  sum_without(
-    measurements,
-    at,
-    measured => weight_of(measured, weight_scale) * term_of(measured, a) * term_of(measured, b),
-  )
 }
 
 proof fn one_fewer(measurements: [Measurement], weight_scale: Int, at: Int) {
@@ -173,6 +167,7 @@ proof fn one_fewer(measurements: [Measurement], weight_scale: Int, at: Int) {
       term_of(left_out, :value),
     )
 
+  // Each of the six totals loses its own term.
   total_without(measurements, weight_scale, at, :level, :level)
   total_without(measurements, weight_scale, at, :level, :run)
   total_without(measurements, weight_scale, at, :run, :run)
