@@ -126,6 +126,24 @@ The options on the second line give the same report without `--refine`, if you k
 - It prints nothing, says "can't refine" and why, and exits with 4 if an ephemeris along the way numbers
   nothing, if 100 fits don't settle, or if a fit gives a value that its option would refuse.
 
+### A row that steers the fit
+The example above also prints this on standard error:
+
+    eclipses: warning: line 6 steers the fit, so check its time and its cycle
+
+A numbered row **steers** the last fit if a fit of all the other measurements, including your reference
+time and period, would predict its eclipse with a standard error larger than the row's own uncertainty.
+The fit then follows that row more than all the rest, so a wrong time or cycle there, such as an MJD
+among Julian dates, can shift the period and still leave a small residual.
+
+- **The row may be right, and bad timings that agree with each other may go unnamed.** A warning only
+  says that the other measurements can't check that row well.
+- Each such row gets a warning, in the file's order. The report and the exit code don't change.
+- The standard error isn't rounded, or multiplied by the scatter. A tie doesn't steer, though the weights
+  are rounded to 60 digits or more, so one that hangs on their last digits may go either way.
+- A marked repeat has no weight here either. Without `--mark-repeats`, two copies of a timing seem to
+  check each other, so neither is named.
+
 ## The library
 Add it to your project with `stet add DIR astro/eclipses`, where DIR is this folder, and call
 `classify`. This program prints `primary 100, residual 0.003`:
@@ -158,8 +176,9 @@ record, so check outside input with `Uncertainty.of`, `Positive.of` and `Phase.o
 An `Ephemeris` may also be given a `reference_cycle`, which is a `big.Integer`.
 
 `refine(star, minima, multiple)` returns a `Refinement`, which has the new `ephemeris`, the
-`numbered_count` and the `scatter`. Pass that ephemeris to `classify` for the verdicts. It fails with a
-`RefineError`, which prints as a message and is one of these:
+`numbered_count`, the `scatter` and `steering`. That lists the minima that steer the fit, in order, by
+their indices in `minima`, counting from 0. Pass the new ephemeris to `classify` for the verdicts.
+`refine` fails with a `RefineError`, which prints as a message and is one of these:
 
 | Case | Meaning |
 |-|-|
@@ -197,6 +216,9 @@ The command's reading of your file, and its report, are mostly only tested.
 - A refined ephemeris comes from your ephemeris and just the minima that the refined one numbers. No
   ambiguous or no-fit minimum has any weight in it.
 - Its phase is the one that you gave, and its other values are within the 30 digits.
+- `steering` has just the numbered minima that steer the last fit, once each and in order. In that
+  comparison every weight is rounded as in the fit, including the minimum's own, and the standard error
+  is defined by the usual formula for a least-squares line.
 - Its values are only partly proved to be right. These two steps of the fit are proved:
   - Finding the line. Before it's rounded, no other line has a smaller weighted sum of squared residuals,
     by weights that are right to 60 digits. The order of the measurements doesn't change it.
@@ -223,10 +245,11 @@ is checked each time. A wrong one would stop the program.
 **Only tested:**
 - That the square root passes its check and the stack suffices, on inputs out to both ends of the 30
   digits.
-- The rest of refining: that each numbered row enters the line once, that the new ephemeris and the
-  scatter are worked out from that line correctly, and that refining gives up only when it should.
-- That the order of the rows never changes the outcome of all the fits together, and that the printed
-  ephemeris gives the same report.
+- The rest of refining: that the new ephemeris and the scatter are worked out from the line correctly,
+  and that refining gives up only when it should.
+- That the order of the rows never changes the outcome of all the fits together, or which rows steer,
+  and that the printed ephemeris gives the same report.
+- That the command warns of each minimum in `steering`, under its own line.
 - The rest of `--mark-repeats`: that other spellings of a number match, that the command prints and
   refines by the marks, and so that a copy of a row adds only its `repeat` row to the output.
 - That `candidates.list` doesn't fill the memory with candidates that are over its limit.
@@ -236,5 +259,6 @@ is checked each time. A wrong one would stop the program.
   next line; once the header is found, a line with a comma is never taken for a comment; and no line
   that would be read as a row below the header is taken for a comment above it.
 
-The tests also compare the verdicts with two searches that try each eclipse in turn, refining with
-a model in exact fractions, and `--mark-repeats` with a plain run on the same file without its repeats.
+The tests also compare the verdicts with two searches that try each eclipse in turn, refining and its
+warnings with a model in exact fractions, and `--mark-repeats` with a plain run on the same file without
+its repeats.
