@@ -21,7 +21,9 @@ Uncertainties are standard errors. Use one unit and one time scale throughout, s
 The errors of the reference time and the period are taken to be independent.
 
 The secondary's phase is taken as exact, with no uncertainty of its own. A phase that's slightly off
-shows up as well-timed secondaries that fit nothing.
+shows up as well-timed secondaries that fit nothing. **With `--refine`, a good primary can miss instead,**
+since the fit may follow the secondaries. The period is then biased, even though the scatter is small,
+and there may be no warning.
 
 ## The command
 Build it with `stet build src/eclipses/main.stet -o tmp/eclipses`. With this in minima.csv:
