@@ -1,11 +1,7 @@
 # Notes
 
 ## Open questions
-- With `--mark-repeats`, what should become of rows that have the same time but different
-  uncertainties? The ticket keeps the first, but then swapping them could change the verdict and the
-  refined ephemeris, against rule 12. So for now a repeat must have the same uncertainty too, and such
-  rows are each judged and weighed, as they are without the option. To count that time once, either
-  rule 12 has to give way, or the row has to be chosen by something else, such as its uncertainty.
+None.
 
 ## What must always hold
 Rules 1 to 6 are about any one ephemeris, given or refined. With `--mark-repeats`, a repeat's verdict
@@ -51,6 +47,8 @@ is a `repeat` row under its own line number, which names the line where that min
 - With `--mark-repeats`, a row is a repeat if an earlier row has the same time and uncertainty, by
   value. Its note names the first such row. It has no weight in any fit, is left out of both counts
   in "refined from 4 of 5 minima", and is still checked like any other row.
+- Rows with the same time and different uncertainties aren't repeats, so each is judged and weighed.
+  Keeping only the first would break rule 12.
 - Each minimum is judged alone, and affects another's verdict only through the fit. Two may get the
   same number, and results keep the input's order.
 - One bad row refuses the whole file, and no results are printed. A row may have up to 1 MiB.
