@@ -46,6 +46,11 @@ test "below the header, a comment with a comma is refused, even if it's no good 
   expect refusal("{header}x,0\n{comment}\n") == "2: the time {Number.misfit}"
 }
 
+test "so is one that was moved there with the file's byte order mark" {
+  expect refusal("id,{header}\u{feff}# b,5,0\n") == "2: {comment_below_header}"
+  expect parse("id,{header}\u{feff}#1,5,0\n") == [Observation { line: 2, minimum: seen("5") }]
+}
+
 test "a comment may have quotes, and above the header commas too" {
   expect parse("{each("", "\u{feff}")}# Algol, 6\" lens\n#\ta,b\n{header}# 8\" lens\n5,0")
     == [Observation { line: 5, minimum: seen("5") }]
@@ -237,7 +242,7 @@ test "a row that's moved above the header refuses the file" (written: [(Label, i
 }
 
 test "no # line is a row below the header, and skipped above it" {
-  pieces = ["", "#", " ", "\t", "\r", "\"", "\u{a0}", "b"]
+  pieces = ["", "#", " ", "\t", "\r", "\"", "\u{a0}", "\u{feff}", "b"]
   line = "{each(pieces)}#{each(pieces)}{each(pieces)},5,0\n"
   (below, above) = ("id,{header}{line}", "{line}id,{header}")
   expect refusal(below).starts_with("2: ") or refusal(above).starts_with("1: ")
