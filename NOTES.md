@@ -59,7 +59,8 @@ is a `repeat` row under its own line number, which names the line where that min
 - Below the header, a # line with a comma refuses the file if a space or a tab follows its first #.
   Otherwise it's a row. To leave a row out, move it above the header, after a # and a space.
 - Above the header, a # line with a comma refuses the file unless a space or a tab follows its first #.
-- Both of those refusals give their own message, whatever quotes the line has. But a # line with a CR
+- Below the header, a comment with a comma is refused even if a byte order mark comes before its #.
+- Each of those refusals gives its own message, whatever quotes the line has. But a # line with a CR
   inside it is refused as any such row is, since the CR may have been meant to end the line.
 - A header that begins with #, a row that isn't UTF-8, and a quote in an unquoted cell each refuse
   the file, even if the column is ignored.

@@ -81,11 +81,18 @@ fn role_of(line: [u8], is_below_header: Bool) -> Role {
   // A row may begin with # too, as in "#1" or "#N/A", but its cells have a comma between them.
   claim if is_below_header and line.has(',') { result is not :comment }
 
+  // Sorting a file can move its first line below the header, with the byte order mark still on it.
+  start = if is_below_header and line.starts_with(byte_order_mark) and line.has(',') {
+    line[byte_order_mark.size..]
+  } else {
+    line
+  }
+
   // A lone CR may be a line ending with rows after it, so it's left for the reader to refuse.
-  if not line.starts_with("#") or line.has('\r') { return :cells }
+  if not start.starts_with("#") or line.has('\r') { return :cells }
   if not line.has(',') { return :comment }
 
-  if line.starts_with("# ") or line.starts_with("#\t") {
+  if start.starts_with("# ") or start.starts_with("#\t") {
     if is_below_header { :misplaced_comment } else { :comment }
   } else {
     if is_below_header { :cells } else { :misplaced_row }
@@ -95,6 +102,13 @@ fn role_of(line: [u8], is_below_header: Bool) -> Role {
 // No line that's read below the header is skipped as a comment above it.
 pub proof fn no_row_is_a_comment(line: [u8]) {
   claim if role_of(line, true) is :cells { role_of(line, false) is not :comment }
+
+  // Nor is it as the file's first line, which loses its byte order mark.
+  claim if role_of(line, true) is :cells
+      and line.strip_prefix(byte_order_mark) is some(rest)
+      and line.has(',') {
+    role_of(rest, false) is not :comment
+  }
 }
 
 // A reader takes a CR between quotes for text, so this gives one the line as if each CR ended it.
