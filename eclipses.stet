@@ -136,7 +136,9 @@ pub fn refine(given: Ephemeris, minima: [Minimum], multiple: Positive) -> Refine
     // An earlier fit is no measurement, so each one starts from the given ephemeris.
     fitted = fit(given, rows)
     renumbered = numbered(fitted.ephemeris, minima, multiple)
-    if renumbered == rows {
+    is_settled = renumbered == rows
+    rows = renumbered  // This frees the old list before `steering` needs the room.
+    if is_settled {
       return Refinement {
         ephemeris: fitted.ephemeris,
         numbered_count: rows.size,
@@ -145,8 +147,7 @@ pub fn refine(given: Ephemeris, minima: [Minimum], multiple: Positive) -> Refine
       }
     }
 
-    if renumbered.is_empty() { fail RefineError.nothing_numbered(earlier_fits + 1) }
-    rows = renumbered
+    if rows.is_empty() { fail RefineError.nothing_numbered(earlier_fits + 1) }
   }
 
   fail RefineError.unsettled
