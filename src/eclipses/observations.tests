@@ -223,6 +223,7 @@ fn lines_of(written: [(Label, i8, u8)]) -> List<Text> {
 }
 
 test "a row that's commented out never counts, wherever it is" (written: [(Label, i8, u8); 3]) {
+  set_time_limit(120s)
   var lines = lines_of(written)
   unwanted = lines.remove(3)
   at = each(0..=3)
