@@ -587,3 +587,77 @@ test "a reader that goes away ends the tool with 141" with scenarios {
     expect process.wait_for_exit(1m) == 141
   })
 }
+
+const wrong_width = "a row has a different number of cells than the header"
+
+test "a row of no-break spaces is skipped only if it's as wide as the header" with scenarios {
+  with_tool(() => {
+    expect run_command(readme_star, input: file_of(["\u{a0},\u{a0}", "2450003,0.001"]))
+      == printed(["3,2450003,numbered,1,primary,0.000000,0.001078,"])
+    expect_refused(file_of(["\u{a0}", "2450003,0.001"]), 2, wrong_width)
+  })
+}
+
+test "two files that are joined are refused at the second header" with scenarios {
+  input = file_of(["2450003,0.001"]) + file_of(["2450005.5,0.001"])
+  with_tool(() => expect_refused(input, 3, "the time {Number.misfit}"))
+}
+
+test "a file of only comments is refused at its first line" with scenarios {
+  with_tool(
+    () => expect_refused("# Algol\n\n# clouds\n", 1, "expected the header time,uncertainty")
+  )
+}
+
+test "a # line with no comma is a bad row behind a byte order mark, with no hint" with scenarios {
+  with_tool(() => expect_refused(file_of(["\u{feff}# clouds", "2450003,0.001"]), 2, wrong_width))
+}
+
+test "by default, 20 candidates are listed and 21 aren't" with scenarios {
+  with_tool(() => {
+    listed = run_command(readme_star, input: file_of(["2450000.75,4.1"]))
+    rows = listed.stdout.lines()[1..]
+    expect listed.exit_code == 0 and rows.size == 20
+    expect rows[0] == "2,2450000.75,ambiguous,-5,secondary,11.750000,4.100000,candidate 1 of 20"
+    expect rows[19] == "2,2450000.75,ambiguous,5,primary,-12.250000,4.100000,candidate 20 of 20"
+    expect run_command(readme_star, input: file_of(["2450000.5,4.2"])) == printed([
+      "2,2450000.5,ambiguous,,,,,candidates: primary in cycles -5 to 5; secondary in cycles -5 to 4",
+    ])
+  })
+}
+
+test "all of the options work together" with scenarios {
+  options = "{marking} --refine -k 2 --places 3 --max-listed 0 --reference-cycle 1e3"
+  input = file_of([
+    "2450003,0.0001",
+    "2450003,1e-4",
+    "2350000.5,0.5",
+    "2350000.5,0.5",
+    "2450026.1,0.001",
+  ])
+  ephemeris = "--reference-cycle=1001 --reference=2450003 --reference-uncertainty=0.000097 "
+    + "--period=2.5 --period-uncertainty=0.0000398 --secondary-phase=0.4"
+  expected = printed([
+    "2,2450003,numbered,1001,primary,0.000,0.000,",
+    "3,2450003,repeat,,,,,same time as line 2",
+    "4,2350000.5,ambiguous,,,,,candidates: primary in cycles -39001 to -38999; secondary in cycles -39001 to -39000",
+    "5,2350000.5,repeat,,,,,same time as line 4",
+    "6,2450026.1,no-fit,,,,,nearest: secondary in cycle 1010; residual -0.400 +/- 0.001",
+  ])
+  with_tool(() => {
+    expect run_command(options, input: input) == CommandResult {
+      stdout: "# refined from 1 of 3 minima; scatter 0.00\n# {ephemeris}\n{expected.stdout}",
+      stderr: warnings([2]),
+    }
+  })
+}
+
+test "a warning is printed even if the reader has already gone away" with scenarios {
+  with_tool(() => {
+    process =
+      start_command("{readme_star} --refine", piped_input: file_of(["2450003,0.0001"]).bytes)
+    process.close_output()
+    expect process.wait_for_exit(1m) == 141
+    expect process.stderr() == warnings([2])
+  })
+}

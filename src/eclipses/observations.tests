@@ -66,6 +66,11 @@ test "a quoted cell can't go on in a line that looks like a comment" {
   expect refusal("time,uncertainty,note\n5,0,\"plate\n#2\"\n6,0,\n") == "2: {open_cell}"
 }
 
+test "a header that begins with # and has a CR in a cell gets the hint about # lines" {
+  expect refusal("#a,\"b\rc\"\n")
+    == "1: {open_cell} (below the header, a # line with a comma is a row, not a comment)"
+}
+
 test "a comment can't hide rows behind a lone CR" {
   expect refusal("# a\rtime,uncertainty\r5,0\n{header}").starts_with("1: a CR isn't")
   expect refusal("{header}# a\r5,0\n").starts_with("2: a CR isn't")
