@@ -1,6 +1,7 @@
 // Reads a CSV file of observed minima.
 import csv
 import eclipses { Minimum, Number, Uncertainty }
+import ./comments { role_of, without_byte_order_mark }
 import ./report
 
 pub data Observation {
@@ -10,14 +11,6 @@ pub data Observation {
 }
 
 pub data BadInput { line: Int, problem: Text }
-
-const byte_order_mark = "\u{feff}"
-
-const row_above_header =
-  "rows belong below the header, and a comment with a comma needs a space after its #"
-
-const comment_below_header = "this could be a comment or a row, so move it above the header to "
-  + "leave it out, or else quote its first cell"
 
 // Only the two columns that are read need names of their own, which `column` checks.
 const dialect = csv.Options {
@@ -35,13 +28,12 @@ pub fn parse(input: [u8], are_weighed: Bool = false) -> List<Observation> {
 
   var rows = csv.named_line_reader_with(dialect)
   var observations = List<Observation>(), has_header = false
-  for index, untrimmed in (input.strip_prefix(byte_order_mark) else input).split('\n') {
+  for index, untrimmed in without_byte_order_mark(input).split('\n') {
     line = untrimmed.trim_end()
     is_skipped = match role_of(line, has_header) {
       :cells => is_empty_row(line)
       :comment => true
-      :misplaced_row => fail BadInput { line: index + 1, problem: row_above_header }
-      :misplaced_comment => fail BadInput { line: index + 1, problem: comment_below_header }
+      :misplaced(misplaced) => fail BadInput { line: index + 1, problem: misplaced.problem() }
     }
 
     // The reader gets a blank line in place of a skipped one, so that it still counts it.
@@ -74,43 +66,6 @@ fn is_empty_row(line: [u8]) -> Bool {
 
 fn unquoted(cell: [u8]) -> [u8] { cell.strip_prefix("\"")?.strip_suffix("\"") else cell }
 
-// A misplaced line refuses the file, since either reading it or skipping it could be a mistake.
-type Role = cells | comment | misplaced_row | misplaced_comment
-
-fn role_of(line: [u8], is_below_header: Bool) -> Role {
-  // A row may begin with # too, as in "#1" or "#N/A", but its cells have a comma between them.
-  claim if is_below_header and line.has(',') { result is not :comment }
-
-  // Sorting a file can move its first line below the header, with the byte order mark still on it.
-  start = if is_below_header and line.starts_with(byte_order_mark) and line.has(',') {
-    line[byte_order_mark.size..]
-  } else {
-    line
-  }
-
-  // A lone CR may be a line ending with rows after it, so it's left for the reader to refuse.
-  if not start.starts_with("#") or line.has('\r') { return :cells }
-  if not line.has(',') { return :comment }
-
-  if start.starts_with("# ") or start.starts_with("#\t") {
-    if is_below_header { :misplaced_comment } else { :comment }
-  } else {
-    if is_below_header { :cells } else { :misplaced_row }
-  }
-}
-
-// No line that's read below the header is skipped as a comment above it.
-pub proof fn no_row_is_a_comment(line: [u8]) {
-  claim if role_of(line, true) is :cells { role_of(line, false) is not :comment }
-
-  // Nor is it as the file's first line, which loses its byte order mark.
-  claim if role_of(line, true) is :cells
-      and line.strip_prefix(byte_order_mark) is some(rest)
-      and line.has(',') {
-    role_of(rest, false) is not :comment
-  }
-}
-
 // A reader takes a CR between quotes for text, so this gives one the line as if each CR ended it.
 fn splits_cell_at_cr(line: [u8]) -> Bool {
   if not line.has('\r') { return false }
@@ -124,12 +79,7 @@ fn splits_cell_at_cr(line: [u8]) -> Bool {
 }
 
 fn bad_row(rows: csv.LineReader, problem: Str) -> BadInput {
-  hint = if not rows.names.is_empty() and rows.raw_lines().starts_with("#") {
-    " (below the header, a # line with a comma is a row, not a comment)"
-  } else {
-    ""
-  }
-
+  hint = comments.hint(rows.raw_lines(), is_below_header: not rows.names.is_empty())
   BadInput { line: rows.line, problem: "{problem}{hint}" }
 }
 

@@ -1,9 +1,12 @@
 import random
 import ../helpers { seen }
+import ./comments { Misplaced }
 import ./report
 
 const header = "time,uncertainty\n"
 const open_cell = "a quoted cell must end on its own line"
+const row_above_header = Misplaced.row_above_header.problem()
+const comment_below_header = Misplaced.comment_below_header.problem()
 
 fn refusal(input: [u8]) -> Text {
   _ = parse(input) catch e { return "{e.line}: {e.problem}" }
