@@ -6,6 +6,7 @@ import system
 import ./observations
 import ./repeats
 import ./report { Report }
+import ./report_header
 
 type Whole = Number where it.to_integer() is not none, "must be a whole number"
 
@@ -88,7 +89,7 @@ fn main() -> u8 {
 
   io.with_stdout(print => {
     print(preamble)
-    print(report.header)
+    print(report_header.text)
     for observation in observed { print(chosen.rows(observation)) }
   }) catch e {
     return io.report(3, "eclipses: the output is incomplete: {e}")

@@ -13,7 +13,7 @@ fn star(period: Str = "2", period_uncertainty: Str = "0", phase: Str = "0.4") ->
 }
 
 fn printed(rows: [Str]) -> CommandResult {
-  CommandResult { stdout: "{report.header}{rows.join("\n")}\n" }
+  CommandResult { stdout: "{report_header.text}{rows.join("\n")}\n" }
 }
 
 test "reads a file or standard input" with scenarios {

@@ -1,7 +1,7 @@
 // Reads a CSV file of observed minima.
 import csv
 import eclipses { Minimum, Number, Uncertainty }
-import ./report
+import ./report_header
 import ./rows { RowReader }
 
 pub data Observation {
@@ -31,7 +31,7 @@ data Columns { time: Size, uncertainty: Size }
 
 fn find_columns(reader: RowReader) -> Columns {
   // A report has a time and an uncertainty too, but its uncertainty isn't the observed one.
-  if report.columns.all(name => reader.headings().any(heading => is_named(heading, name))) {
+  if report_header.columns.all(name => reader.headings().any(heading => is_named(heading, name))) {
     fail reader.refusal("this is a report, so give the original minima instead")
   }
 

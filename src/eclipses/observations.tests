@@ -1,7 +1,7 @@
 import random
 import ../helpers { seen }
 import ./comments { Misplaced }
-import ./report
+import ./report_header
 
 const header = "time,uncertainty\n"
 const open_cell = "a quoted cell must end on its own line"
@@ -302,7 +302,7 @@ test "a report's header is refused however it's written, but not without one of 
 ) {
   missing = each("", "line", "status", "cycle", "type", "residual", "note")
   var rng = random.new(seed), names = others.map(label => copy label.name)
-  for name in report.header.trim().split(',') {
+  for name in report_header.text.trim().split(',') {
     if name != missing {
       names.push(if rng.below(2) == 0 { name.upper_ascii() } else { " {name}" })
     }
@@ -314,8 +314,8 @@ test "a report's header is refused however it's written, but not without one of 
 }
 
 test "a report's columns are counted once each, even if they're repeated" {
-  expect refusal("time,uncertainty,{report.header}").starts_with("1: this is a report")
-  expect refusal(report.header.replace("line", "note")) == "accepted"
+  expect refusal("time,uncertainty,{report_header.text}").starts_with("1: this is a report")
+  expect refusal(report_header.text.replace("line", "note")) == "accepted"
 }
 
 type Spelling = bare | quoted | doubtful

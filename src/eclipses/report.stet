@@ -3,12 +3,6 @@ import csv
 import eclipses { Ephemeris, Places, Positive, Refinement, Timing, classify }
 import ./observations { Observation }
 
-pub const columns: List<Text> = [
-  "line", "time", "status", "cycle", "type", "residual", "uncertainty", "note",
-]
-
-pub const header = columns.join(",") + "\n"
-
 // Returns the two lines above a refined report. The second has the options that give it again.
 pub fn preamble(refined: Refinement, minimum_count: Size) -> Text {
   ephemeris = refined.ephemeris
