@@ -3,7 +3,7 @@ import cli
 import eclipses { Ephemeris, Number, Phase, Places, Positive, Uncertainty, refine }
 import io
 import system
-import ./observations
+import ./observations { Observation }
 import ./repeats
 import ./report { Report }
 import ./report_header
@@ -42,8 +42,8 @@ Options is cli.Cli {
   multiple as "-k --multiple K"
 }
 
-fn Options.report(self) -> Report {
-  ephemeris = Ephemeris {
+fn Options.ephemeris(self) -> Ephemeris {
+  Ephemeris {
     reference: @reference,
     reference_uncertainty: @reference_uncertainty,
     period: @period,
@@ -51,7 +51,9 @@ fn Options.report(self) -> Report {
     secondary_phase: @secondary_phase,
     reference_cycle: @reference_cycle.to_integer() else panic("it's whole"),
   }
+}
 
+fn Options.report(self, ephemeris: Ephemeris) -> Report {
   Report { ephemeris, multiple: @multiple, places: @places, max_listed: @max_listed }
 }
 
@@ -67,30 +69,32 @@ fn main() -> u8 {
   }
 
   if options.mark_repeats { repeats.mark(edit observed) }
+  if options.refine { return refine_and_print(options, observed) }
+  print_report(options.report(options.ephemeris()), observed)
+}
 
-  var chosen = options.report(), preamble = ""
-  if options.refine {
-    minima = repeats.counted(observed)
-    refined = refine(chosen.ephemeris, minima, chosen.multiple) catch e {
-      return io.report(4, "eclipses: {system.unquoted_line(e.text())}")
-    }
-
-    // These come before the report, since a reader that closes the pipe ends the command.
-    lines = repeats.counted_lines(observed)
-    for index in refined.steering {
-      Log.line(
-        "eclipses: warning: line {lines[index]} steers the fit, so check its time and its cycle"
-      )
-    }
-
-    chosen.ephemeris = refined.ephemeris
-    preamble = report.preamble(refined, minima.size)
+// Returns the exit code.
+fn refine_and_print(options: Options, observed: [Observation]) -> u8 {
+  counted = repeats.counted(observed)
+  refined = refine(options.ephemeris(), counted.minima, options.multiple) catch e {
+    return io.report(4, "eclipses: {system.unquoted_line(e.text())}")
   }
 
+  // These come before the report, since a reader that closes the pipe ends the command.
+  for index in refined.steering {
+    Log.line("eclipses: {report.steering_warning(counted.lines[index])}")
+  }
+
+  preamble = report.preamble(refined, counted.minima.size)
+  print_report(options.report(refined.ephemeris), observed, preamble)
+}
+
+// Returns the exit code.
+fn print_report(verdicts: Report, observed: [Observation], preamble: Str = "") -> u8 {
   io.with_stdout(print => {
     print(preamble)
     print(report_header.text)
-    for observation in observed { print(chosen.rows(observation)) }
+    for observation in observed { print(verdicts.rows(observation)) }
   }) catch e {
     return io.report(3, "eclipses: the output is incomplete: {e}")
   }

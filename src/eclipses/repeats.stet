@@ -39,27 +39,37 @@ pub fn mark(edit observed: [Observation]) {
   }
 }
 
-// Returns the minima of the rows that aren't marked as repeats.
-pub fn counted(observed: [Observation]) -> List<Minimum> {
-  claim result.size == observed.count(row => row.repeat_of is none)
-  claim every minimum: Minimum {
-    result.count(other => other == minimum) == times_counted(observed, minimum)
-  }
+// The minima of the rows that aren't marked as repeats, and the line of each.
+pub type Counted { pub readonly minima: List<Minimum>, pub readonly lines: List<Int> }
+  claim @lines.size == @minima.size
 
-  observed.filter_map(row => if row.repeat_of is none { row.minimum } else { none })
+fn Counted.add(edit self, row: Observation) {
+  @minima.push(row.minimum)
+  @lines.push(row.line)
 }
 
-// Returns the line of each minimum that `counted` returns.
-pub fn counted_lines(observed: [Observation]) -> List<Int> {
-  claim result.size == counted(observed).size
-  claim every at, minimum in counted(observed) {
-    observed.has(Observation { line: result[at], minimum })
+pub fn counted(observed: [Observation]) -> Counted {
+  claim result.minima == observed.filter(row => row.repeat_of is none).map(row => row.minimum)
+  claim result.minima.size == observed.count(row => row.repeat_of is none)
+  claim every minimum: Minimum {
+    result.minima.count(other => other == minimum) == times_counted(observed, minimum)
   }
 
-  observed.filter_map(row => if row.repeat_of is none { row.line } else { none })
+  claim every at, minimum in result.minima {
+    observed.has(Observation { line: result.lines[at], minimum })
+  }
+
+  var kept = Counted { minima: [], lines: [] }
+  for row in observed {
+    if row.repeat_of is none { kept.add(row) }
+  }
+
+  kept
 }
 
 // A copy of a row at the end is a repeat, and changes neither the other marks nor what's refined.
+// Nothing calls this, as it's only here for its claim. It can't be a proof function, since `mark`
+// edits its argument, and a claim can't make such a call.
 pub fn copy_changes_nothing(take observed: List<Observation>, added: Observation) -> Bool {
   require observed.any(row => row.minimum == added.minimum)
   claim result
@@ -69,5 +79,5 @@ pub fn copy_changes_nothing(take observed: List<Observation>, added: Observation
   mark(edit longer)
   longer[..observed.size] == observed
     and longer[observed.size].repeat_of is not none
-    and counted(longer) == counted(observed)
+    and counted(longer).minima == counted(observed).minima
 }

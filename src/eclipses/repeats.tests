@@ -35,7 +35,7 @@ type Few = Int where 0 <= it <= 2
 
 test "each minimum counts once, in either order" (drawn: List<(Few, Few)>) {
   minima = drawn.map(((time, uncertainty)) => seen("{time}", "{uncertainty}"))
-  kept = counted(marked(each(minima, minima.reversed())))
+  kept = counted(marked(each(minima, minima.reversed()))).minima
   expect kept.size == Set.of(drawn).size
   expect minima.all(minimum => kept.has(minimum))
 }

@@ -1,4 +1,5 @@
-// Writes verdicts as CSV. The numeric columns only ever describe an eclipse that fits.
+// Writes verdicts as CSV, and words what refining found. The numeric columns only ever describe an
+// eclipse that fits.
 import csv
 import eclipses { Ephemeris, Places, Positive, Refinement, Timing, classify }
 import ./observations { Observation }
@@ -12,6 +13,10 @@ pub fn preamble(refined: Refinement, minimum_count: Size) -> Text {
     + "--reference-uncertainty={ephemeris.reference_uncertainty} --period={ephemeris.period} "
     + "--period-uncertainty={ephemeris.period_uncertainty} "
     + "--secondary-phase={ephemeris.secondary_phase}\n"
+}
+
+pub fn steering_warning(line: Int) -> LogLine {
+  "warning: line {line} steers the fit, so check its time and its cycle"
 }
 
 pub data Report {
