@@ -6,6 +6,7 @@ import big { Integer }
 import ./src/candidates { fits, loses_count }
 import ./src/cycles
 import ./src/ephemeris
+import ./src/floors
 import ./src/misfit { steers }
 import ./src/number
 import ./src/refinement { Numbered, check_weighable, fit, is_quotable, is_weighable, max_fits }
@@ -41,7 +42,7 @@ pub fn classify(ephemeris: Ephemeris, minimum: Minimum, multiple: Positive) -> V
   // It returns, for numbers of any size. `floor_sqrt` panics if big's square root is wrong, and the
   // only recursion is in big's arithmetic.
   claim terminates
-  claim never panics except [quadratic.floor_sqrt, "deep recursion"]
+  claim never panics except [floors.floor_sqrt, "deep recursion"]
 
   claim if result is :numbered(timing) {
     ephemeris.is_timing(minimum, timing)
@@ -96,7 +97,7 @@ pub fn classify(ephemeris: Ephemeris, minimum: Minimum, multiple: Positive) -> V
 pub fn refine(given: Ephemeris, minima: [Minimum], multiple: Positive) -> Refinement
     fails refinement.RefineError {
   claim terminates
-  claim never panics except [quadratic.floor_sqrt, "deep recursion"]
+  claim never panics except [floors.floor_sqrt, "deep recursion"]
 
   // It's the fit of the given ephemeris and just the minima that the result itself numbers.
   claim if succeeds {

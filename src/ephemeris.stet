@@ -1,8 +1,8 @@
 // Predicts eclipses, and measures an observed minimum against one. Times, the period and their
 // uncertainties all have the same unit, which is usually days.
 import big { Integer }
+import ./floors { floor_div, floor_sqrt }
 import ./number { Number, scale }
-import ./quadratic { floor_div, floor_sqrt }
 
 pub type Uncertainty = Number where not it.is_negative(), "can't be negative"
 pub type Positive = Number where it.is_positive(), "must be above 0"

@@ -2,9 +2,9 @@
 // each by itself, so the sums are exact and the order of the measurements can't matter.
 import big { Integer }
 import ./ephemeris { Positive, one, squared }
+import ./floors { floor_div }
 import ./misfit { Totals, Trial, predicted, steers, term_of, totals_of, weight_of }
 import ./number { Number, scale }
-import ./quadratic { floor_div }
 import ./rounding { Estimate, Ratio }
 
 // Something that a line predicts. A position is in cycles.

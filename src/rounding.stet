@@ -1,8 +1,8 @@
 // Rounds the exact results of a fit as an astronomer would quote them.
 import big { Integer }
 import ./ephemeris { Positive, squared }
+import ./floors { floor_div, floor_sqrt }
 import ./number { Number, is_nearest_even, is_within_limit }
-import ./quadratic { floor_div, floor_sqrt }
 
 pub data Ratio { numerator: Integer, denominator: Integer }
   where denominator.compare(Integer.from_int(0)) > 0
