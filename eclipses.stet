@@ -6,8 +6,8 @@ import big { Integer }
 import ./src/candidates { fits, loses_count }
 import ./src/cycles
 import ./src/ephemeris
+import ./src/fit_theory { steers }
 import ./src/floors
-import ./src/misfit { steers }
 import ./src/number
 import ./src/refinement { Numbered, check_weighable, fit, is_quotable, is_weighable, max_fits }
 

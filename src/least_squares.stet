@@ -2,8 +2,8 @@
 // each by itself, so the sums are exact and the order of the measurements can't matter.
 import big { Integer }
 import ./ephemeris { Positive, one, squared }
+import ./fit_theory { Totals, Trial, predicted, steers, term_of, totals_of, weight_of }
 import ./floors { floor_div }
-import ./misfit { Totals, Trial, predicted, steers, term_of, totals_of, weight_of }
 import ./number { Number, scale }
 import ./rounding { Estimate, Ratio }
 
@@ -60,7 +60,7 @@ fn Sums.of(measurements: [Measurement], weight_scale: Integer) -> Sums {
     invariant sums.totals() == totals_of(measurements[..at], weight_scale.value())
 
     weight = measurement.weight(weight_scale)
-    proof misfit.one_more(measurements, weight_scale.value(), at)
+    proof fit_theory.one_more(measurements, weight_scale.value(), at)
     sums = sums.plus(measurement, weight)
   }
 
@@ -130,8 +130,8 @@ pub fn Line.fit(measurements: [Measurement]) -> Line? {
 
   weight_scale = weight_scale_for(measurements)
   sums = Sums.of(measurements, weight_scale)
-  proof misfit.solution_is_sound(measurements, weight_scale.value(), sums.totals())
-  proof misfit.time_and_period_fix_a_line(measurements, weight_scale.value(), sums.totals())
+  proof fit_theory.solution_is_sound(measurements, weight_scale.value(), sums.totals())
+  proof fit_theory.time_and_period_fix_a_line(measurements, weight_scale.value(), sums.totals())
   if sums.determinant().sign() > 0 { Line { sums, weight_scale } } else { none }
 }
 
@@ -145,7 +145,7 @@ fn weight_scale_for(measurements: [Measurement]) -> Integer {
   prove every measured in measurements {
     weight_of(measured, weight_scale.value()) >= squared(one())
   } by {
-    misfit.weight_is_large(measured, root.value())
+    fit_theory.weight_is_large(measured, root.value())
   }
 
   weight_scale
@@ -186,7 +186,7 @@ pub fn Line.estimate(self, quantity: Quantity) -> Estimate {
   value = @sums.intercept().mul(level).add(@sums.slope().mul(run))
   spread = @sums.spread(quantity)
   denominator = @sums.determinant()
-  proof misfit.form_is_never_negative(@sums.totals(), -run.value(), level.value())
+  proof fit_theory.form_is_never_negative(@sums.totals(), -run.value(), level.value())
   Estimate {
     value: Ratio { numerator: value, denominator },
     variance: Ratio { numerator: spread.mul(@weight_scale), denominator },
@@ -223,7 +223,7 @@ pub proof fn no_line_fits_better(measurements: [Measurement], other: Trial) {
   }
 
   if Line.fit(measurements) is some(line) {
-    misfit.solution_is_least(measurements, line.weight_scale.value(), line.sums.totals(), other)
+    fit_theory.solution_is_least(measurements, line.weight_scale.value(), line.sums.totals(), other)
   }
 }
 
@@ -232,7 +232,7 @@ pub proof fn steering_needs_no_refit(measurements: [Measurement], line: Line, at
   require 0 <= at < measurements.size, Line.fit(measurements) == line
   claim line.is_steered_by(measurements[at]) == steers(measurements, line.weight_scale.value(), at)
 
-  misfit.steers_by_leverage(measurements, line.weight_scale.value(), at)
+  fit_theory.steers_by_leverage(measurements, line.weight_scale.value(), at)
 }
 
 pub proof fn order_is_ignored(a: [Measurement], b: [Measurement]) {
@@ -242,7 +242,7 @@ pub proof fn order_is_ignored(a: [Measurement], b: [Measurement]) {
   greatest_uncertainty(a).equals_by_value(greatest_uncertainty(b))
   spec weight_scale = weight_scale_for(a)
   prove weight_scale_for(b) == weight_scale
-  misfit.totals_ignore_order(a, b, weight_scale.value())
+  fit_theory.totals_ignore_order(a, b, weight_scale.value())
   spec first = Sums.of(a, weight_scale)
   spec second = Sums.of(b, weight_scale)
   first.level_level.equals_by_value(second.level_level)

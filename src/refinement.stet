@@ -1,8 +1,8 @@
 // Makes a new ephemeris from the given one and the minima that are numbered.
 import big { Integer }
 import ./ephemeris { Eclipse, Ephemeris, Minimum, Positive, one }
+import ./fit_theory { steers }
 import ./least_squares { Line, Measurement }
-import ./misfit { steers }
 import ./number { Number, is_within_limit, scale }
 import ./rounding { Estimate, Ratio }
 

@@ -1,5 +1,6 @@
-// What it means for a line to fit measurements, for the claims on least squares. None of this is
-// built.
+// The mathematics behind the claims on least squares. It defines weights, residuals, totals and
+// steering, and proves lemmas about them. None of this is built, and it's kept apart from the code
+// that it checks, even where they look alike.
 import ./ephemeris { one, squared }
 import ./least_squares { Measurement, Quantity }
 
