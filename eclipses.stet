@@ -157,7 +157,7 @@ pub fn refine(given: Ephemeris, minima: [Minimum], multiple: Positive) -> Refine
 fn numbered(ephemeris: Ephemeris, minima: [Minimum], multiple: Positive) -> List<Numbered> {
   claim result.size
     == minima.count(minimum => classify(ephemeris, minimum, multiple) is :numbered(_))
-  claim refinement.is_in_order(result)
+  claim refinement.has_rising_indices(result)
   claim every row in result {
     minima.get(row.index) == row.minimum
       and classify(ephemeris, row.minimum, multiple) is :numbered(timing)

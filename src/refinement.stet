@@ -9,6 +9,7 @@ import ./rounding { Estimate, Ratio }
 // How many fits may be made before refining gives up.
 pub const max_fits = 100
 
+// What `refine` tells its caller about the last fit, once the numbering has settled.
 pub data Refinement {
   ephemeris: Ephemeris,
   numbered_count: Size,  // how many minima it was fitted to
@@ -53,9 +54,11 @@ pub RefineError is Shown {
 // The index is the minimum's place among all that were given.
 pub data Numbered { index: Size, minimum: Minimum, eclipse: Eclipse }
 
+// One round of refining, which may not be the last. Unlike a `Refinement`, it stays inside the
+// library, and has the unrounded line, which `steering` needs.
 pub data Fit { line: Line, ephemeris: Ephemeris, scatter: Number }
 
-pub spec fn is_in_order(rows: [Numbered]) -> Bool {
+pub spec fn has_rising_indices(rows: [Numbered]) -> Bool {
   every later in 0..rows.size {
     every at in 0..later { rows[at].index < rows[later].index }
   }
@@ -93,7 +96,7 @@ pub fn check_weighable(given: Ephemeris, minima: [Minimum]) {
   }
 }
 
-// Makes one fit.
+// Fits a line to the rows and the given ephemeris, and rounds it to a new ephemeris.
 pub fn fit(given: Ephemeris, rows: [Numbered]) -> Fit {
   proved require rows.size > 0, is_weighable(given)
   proved require every row in rows { row.minimum.uncertainty.units.value() > 0 }
@@ -145,10 +148,11 @@ pub fn steering(given: Ephemeris, rows: [Numbered], line: Line) -> List<Size> {
     }
   }
 
-  claim if is_in_order(rows) {
+  claim if has_rising_indices(rows) {
     every at in 1..result.size { result[at - 1] < result[at] }
   }
 
+  // The rows come first among these, so `measured[at]` is the measurement of `rows[at]`.
   measured = measurements(given, rows)
   var indices = List<Size>()
   for at, row in rows {
@@ -159,6 +163,8 @@ pub fn steering(given: Ephemeris, rows: [Numbered], line: Line) -> List<Size> {
   indices
 }
 
+// Returns one for each row, in the rows' order, and then the given reference time and period.
+// `steering` relies on that order.
 pub fn measurements(given: Ephemeris, rows: [Numbered]) -> List<Measurement> {
   proved require is_weighable(given)
   proved require every row in rows { row.minimum.uncertainty.units.value() > 0 }
