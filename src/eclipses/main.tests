@@ -1,110 +1,149 @@
 // These tests run the real main on a simulated machine.
 import server/scenarios { CommandResult, run_command, start_command }
 
-const minima = "time,uncertainty\n2450020.002,0.001\n"
+// ## Options and files
 
-fn with_tool(scene: fn()) {
-  scenarios.run(main, autostart: false, files: [("in", minima)], scene)
-}
-
-fn star(period: Str = "2", period_uncertainty: Str = "0", phase: Str = "0.4") -> Text {
+// An ephemeris with no uncertainty by default, whose primary eclipses fall at 2450000 + 2n.
+fn exact_options(period: Str = "2", period_uncertainty: Str = "0", phase: Str = "0.4") -> Text {
   "--reference 2450000 --reference-uncertainty 0 --period {period} "
     + "--period-uncertainty {period_uncertainty} --secondary-phase {phase}"
 }
+
+const readme_options = "--reference 2450000.5 --reference-uncertainty 0.0004 --period 2.5 "
+  + "--period-uncertainty 0.00004 --secondary-phase 0.4"
+
+const marking_options = "{readme_options} --mark-repeats"
+
+fn file_of(rows: [Str]) -> Text { "time,uncertainty\n" + rows.map(row => "{row}\n").join("") }
+
+// Every machine has this in the file `in`.
+const one_minimum = "time,uncertainty\n2450020.002,0.001\n"
+
+// ## What the command prints
+
+const open_cell = "a quoted cell must end on its own line"
+const wrong_width = "a row has a different number of cells than the header"
 
 fn printed(rows: [Str]) -> CommandResult {
   CommandResult { stdout: "{report_header.text}{rows.join("\n")}\n" }
 }
 
+fn warnings(lines: [Int]) -> Text {
+  lines
+    .map(line => "eclipses: warning: line {line} steers the fit, so check its time and its cycle\n")
+    .join("")
+}
+
+// ## Running the command
+// `run` starts a machine for each command, and every `expect_` helper goes through it.
+
+fn on_new_machine(scene: fn()) {
+  scenarios.run(main, autostart: false, files: [("in", one_minimum)], scene)
+}
+
+fn run(arguments: Str, input: Str = "") -> CommandResult {
+  var outcome: CommandResult? = none
+  on_new_machine(() => { outcome = run_command(arguments, input: input) })
+  outcome else panic("the scene ran")
+}
+
+fn expect_refused(options: Str, input: Str, line: Int, problem: Str) {
+  expect run(options, input)
+    == CommandResult { exit_code: 1, stderr: "eclipses: line {line}: {problem}\n" }
+}
+
+// This adds --refine. The ephemeris that's printed has to give the same rows by itself.
+fn expect_refined(
+  options: Str,
+  input: Str,
+  summary: Str,
+  ephemeris: Str,
+  rows: [Str],
+  steering: [Int],
+) {
+  expect run("{options} --refine", input) == CommandResult {
+    stdout: "# refined from {summary}\n# {ephemeris}\n{printed(rows).stdout}",
+    stderr: warnings(steering),
+  }
+
+  expect run(ephemeris, input) == printed(rows)
+}
+
+// This adds --refine, which has to fail.
+fn expect_unrefined(options: Str, rows: [Str], reason: Str) {
+  expect run("{options} --refine", file_of(rows))
+    == CommandResult { exit_code: 4, stderr: "eclipses: can't refine: {reason}\n" }
+}
+
+// This adds --refine, without which there's no warning. The report has to have the `excerpts`.
+fn expect_warned(options: Str, input: Str, lines: [Int], excerpts: [Str]) {
+  outcome = run("{options} --refine", input)
+  expect outcome.exit_code == 0 and outcome.stderr == warnings(lines)
+  for excerpt in excerpts { expect outcome.stdout.contains(excerpt) }
+  expect run(options, input).stderr == ""
+}
+
 test "reads a file or standard input" with scenarios {
-  with_tool(() => {
-    expected = printed(["2,2450020.002,numbered,10,primary,0.002000,0.001000,"])
-    expect run_command("{star()} in") == expected
-    expect run_command("{star()} -", input: minima) == expected
-    expect run_command(star(), input: minima) == expected
-  })
+  expected = printed(["2,2450020.002,numbered,10,primary,0.002000,0.001000,"])
+  expect run("{exact_options()} in") == expected
+  expect run("{exact_options()} -", one_minimum) == expected
+  expect run(exact_options(), one_minimum) == expected
 }
 
 test "each minimum gets its verdict, in the order given" with scenarios {
   input = "time,uncertainty\n2450000.4,0.2\n2449998.79,0.01\n2450001.3,0.01\n"
-  with_tool(() => {
-    expect run_command("{star()} --places 2", input: input) == printed([
-      "2,2450000.4,ambiguous,0,primary,0.40,0.20,candidate 1 of 2",
-      "2,2450000.4,ambiguous,0,secondary,-0.40,0.20,candidate 2 of 2",
-      "3,2449998.79,numbered,-1,secondary,-0.01,0.01,",
-      "4,2450001.3,no-fit,,,,,nearest: secondary in cycle 0; residual 0.50 +/- 0.01",
-    ])
-  })
+  expect run("{exact_options()} --places 2", input) == printed([
+    "2,2450000.4,ambiguous,0,primary,0.40,0.20,candidate 1 of 2",
+    "2,2450000.4,ambiguous,0,secondary,-0.40,0.20,candidate 2 of 2",
+    "3,2449998.79,numbered,-1,secondary,-0.01,0.01,",
+    "4,2450001.3,no-fit,,,,,nearest: secondary in cycle 0; residual 0.50 +/- 0.01",
+  ])
 }
 
 test "the multiple decides what fits" with scenarios {
-  with_tool(() => {
-    expect run_command("{star()} in -k 2").stdout.contains(",numbered,")
-    expect run_command("{star()} in -k 1.999").stdout.contains(",no-fit,")
-    expect run_command("{star()} in -k 800").stdout.contains(",ambiguous,")
-  })
+  expect run("{exact_options()} in -k 2").stdout.contains(",numbered,")
+  expect run("{exact_options()} in -k 1.999").stdout.contains(",no-fit,")
+  expect run("{exact_options()} in -k 800").stdout.contains(",ambiguous,")
 }
 
 test "both of the ephemeris's uncertainties count" with scenarios {
   arguments = "--reference 0 --reference-uncertainty 0.004 --period 1 --period-uncertainty 1.2e-4 "
     + "--secondary-phase 0.5"
-  with_tool(() => {
-    expect run_command(arguments, input: "time,uncertainty\n-100,0.003")
-      == printed(["2,-100,numbered,-100,primary,0.000000,0.013000,"])
-  })
+  expect run(arguments, "time,uncertainty\n-100,0.003")
+    == printed(["2,-100,numbered,-100,primary,0.000000,0.013000,"])
 }
 
 test "a phase that's slightly off leaves a well-timed secondary with no fit" with scenarios {
   input = "time,uncertainty\n2450000.8,0.0004\n"
-  with_tool(() => {
-    expect run_command(star(phase: "0.4"), input: input).stdout.contains(",numbered,0,secondary,")
-    expect run_command(star(phase: "0.402"), input: input).stdout.contains(",no-fit,")
-  })
+  expect run(exact_options(phase: "0.4"), input).stdout.contains(",numbered,0,secondary,")
+  expect run(exact_options(phase: "0.402"), input).stdout.contains(",no-fit,")
 }
 
 test "too many candidates to list are given as ranges" with scenarios {
-  with_tool(() => {
-    expect run_command("{star()} in -k 800 --max-listed 1") == printed([
-      "2,2450020.002,ambiguous,,,,,candidates: primary in cycle 10; secondary in cycle 10",
-    ])
-    expect run_command("{star(period_uncertainty: "1")} in -k 2") == printed([
-      "2,2450020.002,ambiguous,,,,,candidates: primary in cycles from 6 on; secondary in cycles from 5 on",
-    ])
-  })
+  expect run("{exact_options()} in -k 800 --max-listed 1") == printed([
+    "2,2450020.002,ambiguous,,,,,candidates: primary in cycle 10; secondary in cycle 10",
+  ])
+  expect run("{exact_options(period_uncertainty: "1")} in -k 2") == printed([
+    "2,2450020.002,ambiguous,,,,,candidates: primary in cycles from 6 on; secondary in cycles from 5 on",
+  ])
 }
 
 test "a bad row prints no results" with scenarios {
-  with_tool(() => {
-    expect run_command(star(), input: "{minima}1,-1\n") == CommandResult {
-      exit_code: 1,
-      stderr: "eclipses: line 3: the uncertainty can't be negative\n",
-    }
-  })
+  expect_refused(exact_options(), "{one_minimum}1,-1\n", 3, "the uncertainty can't be negative")
 }
 
 test "a row that begins with # gets a verdict or a refusal" with scenarios {
-  with_tool(() => {
-    expect run_command(star(phase: "0.5"), input: "id,time,uncertainty\n#1,2450003,0.001\n")
-      == printed(["2,2450003,numbered,1,secondary,0.000000,0.001000,"])
-    refused = run_command(star(), input: "time,uncertainty\n#N/A,0.001\n")
-    expect refused.exit_code == 1 and refused.stdout == ""
-    expect refused.stderr.starts_with("eclipses: line 2: the time must be a number")
-  })
-}
-
-const readme_star = "--reference 2450000.5 --reference-uncertainty 0.0004 --period 2.5 "
-  + "--period-uncertainty 0.00004 --secondary-phase 0.4"
-
-fn expect_refused(input: Str, line: Int, problem: Str) {
-  expect run_command(readme_star, input: input)
-    == CommandResult { exit_code: 1, stderr: "eclipses: line {line}: {problem}\n" }
+  expect run(exact_options(phase: "0.5"), "id,time,uncertainty\n#1,2450003,0.001\n")
+    == printed(["2,2450003,numbered,1,secondary,0.000000,0.001000,"])
+  hint = "(below the header, a # line with a comma is a row, not a comment)"
+  expect_refused(exact_options(), file_of(["#N/A,0.001"]), 2, "the time {Number.misfit} {hint}")
 }
 
 test "a row that's commented out below the header refuses the file" with scenarios {
   input = "id,time,uncertainty\na,2450250.5,0.001\n#{each(" ", "\t")}b,2445000.45,0.001\n"
   problem = "this could be a comment or a row, so move it above the header to leave it out, "
     + "or else quote its first cell"
-  with_tool(() => expect_refused(input, 3, problem))
+  expect_refused(readme_options, input, 3, problem)
 }
 
 test "a # line that could be a row refuses the file above the header" with scenarios {
@@ -114,22 +153,16 @@ test "a # line that could be a row refuses the file above the header" with scena
     "#Algol, in Perseus\ntime,uncertainty\n2450008,0.001\n",
   )
   problem = "rows belong below the header, and a comment with a comma needs a space after its #"
-  with_tool(() => expect_refused(input, 1, problem))
+  expect_refused(readme_options, input, 1, problem)
 }
 
 test "other # lines are comments or rows, as they look" with scenarios {
   input = "#Algol\n# b,2445000.45,0.001\nid,time,uncertainty\n#1,2450003,0.001\n# clouds\n"
     + "\"# 2\",2450005.5,0.001\n"
-  with_tool(() => {
-    expect run_command(readme_star, input: input) == printed([
-      "4,2450003,numbered,1,primary,0.000000,0.001078,",
-      "6,2450005.5,numbered,2,primary,0.000000,0.001080,",
-    ])
-  })
-}
-
-fn expect_open_cell(input: Str, line: Int) {
-  expect_refused(input, line, "a quoted cell must end on its own line")
+  expect run(readme_options, input) == printed([
+    "4,2450003,numbered,1,primary,0.000000,0.001078,",
+    "6,2450005.5,numbered,2,primary,0.000000,0.001080,",
+  ])
 }
 
 test "two ditto marks can't swallow a row" with scenarios {
@@ -138,7 +171,7 @@ test "two ditto marks can't swallow a row" with scenarios {
     "observer,time,uncertainty\n\",#N/A,#N/A\n\",2450005.5,0.001\n",
     "time,uncertainty,method\n2450003,0.001,\"\r2450005.5,0.001,\"\n",
   )
-  with_tool(() => expect_open_cell(input, 2))
+  expect_refused(readme_options, input, 2, open_cell)
 }
 
 test "a note or a heading that doesn't end on its line is refused where it opens" with scenarios {
@@ -147,94 +180,51 @@ test "a note or a heading that doesn't end on its line is refused where it opens
     ("# my list\ntime,uncertainty,\"observer\nname\"\n2450003,0.001,Lee\n", 2),
     ("time,uncertainty,note\n2450003,0.001,ok\n2450005.5,0.001,\"clouds\n2450008,0.001,ok\n", 3),
   )
-  with_tool(() => expect_open_cell(input, line))
+  expect_refused(readme_options, input, line, open_cell)
 }
 
 test "a bad row above such a cell is the one that's reported" with scenarios {
   input = "time,uncertainty,note\nx,0.001,\n2450003,0.001,\"clouds\nlater\"\n"
-  with_tool(() => {
-    expect run_command(readme_star, input: input)
-      == CommandResult { exit_code: 1, stderr: "eclipses: line 2: the time {Number.misfit}\n" }
-  })
+  expect_refused(readme_options, input, 2, "the time {Number.misfit}")
 }
 
 test "CRLF endings, quotes in comments and cells that end on their line are read" with scenarios {
   input = "# taken with the 8\" reflector\r\nobserver,time,uncertainty,note\r\n"
     + "\"Lee, A\",2450003,0.001,\"6\"\" lens, 2 h\"\r\n# the \"old mirror\r\n"
     + "Bo,2450004.001,0.001,\r\n"
-  with_tool(() => {
-    expect run_command(readme_star, input: input) == printed([
-      "3,2450003,numbered,1,primary,0.000000,0.001078,",
-      "5,2450004.001,numbered,1,secondary,0.001000,0.001078,",
-    ])
-  })
+  expect run(readme_options, input) == printed([
+    "3,2450003,numbered,1,primary,0.000000,0.001078,",
+    "5,2450004.001,numbered,1,secondary,0.001000,0.001078,",
+  ])
 }
-
-fn file_of(rows: [Str]) -> Text { "time,uncertainty\n" + rows.map(row => "{row}\n").join("") }
-
-const report_problem = "this is a report, so give the original minima instead"
 
 test "a report is refused as input, at its header" with scenarios {
   (options, line) = each(("", 1), ("--refine", 3))
   input = file_of(["2450250.503,0.001", "2425001.0,0.01"])
-  with_tool(() => {
-    output = run_command("{readme_star} {options}", input: input).stdout
-    expect_refused(output, line, report_problem)
-  })
+  output = run("{readme_options} {options}", input).stdout
+  problem = "this is a report, so give the original minima instead"
+  expect_refused(readme_options, output, line, problem)
 }
 
 test "a file with only some of a report's columns is read" with scenarios {
   input = "time,cycle,type,residual,uncertainty,note\n2450003,1,p,0,0.001,ok\n"
-  with_tool(() => {
-    expect run_command(readme_star, input: input)
-      == printed(["2,2450003,numbered,1,primary,0.000000,0.001078,"])
-  })
+  expect run(readme_options, input) == printed(["2,2450003,numbered,1,primary,0.000000,0.001078,"])
 }
 
 test "every cycle is counted from the reference cycle, in notes too" with scenarios {
   input = file_of(["2450250.503,0.001", "2450026.1,0.001", "2425001.0,0.01"])
-  with_tool(() => {
-    expect run_command("{readme_star} --reference-cycle 1000 --max-listed 1", input: input)
-      == printed([
-        "2,2450250.503,numbered,1100,primary,0.003000,0.004142,",
-        "3,2450026.1,no-fit,,,,,nearest: secondary in cycle 1010; residual -0.400000 +/- 0.001155",
-        "4,2425001,ambiguous,,,,,candidates: primary in cycle -9000; secondary in cycle -9000",
-      ])
-  })
+  expect run("{readme_options} --reference-cycle 1000 --max-listed 1", input) == printed([
+    "2,2450250.503,numbered,1100,primary,0.003000,0.004142,",
+    "3,2450026.1,no-fit,,,,,nearest: secondary in cycle 1010; residual -0.400000 +/- 0.001155",
+    "4,2425001,ambiguous,,,,,candidates: primary in cycle -9000; secondary in cycle -9000",
+  ])
 }
 
 test "the reference cycle may have 30 digits, and either sign" with scenarios {
   nines = "9".repeat(29)
   (first, tenth) = each(("{nines}9", "1{"0".repeat(29)}9"), ("-{nines}9", "-{nines[1..]}89"))
-  with_tool(() => {
-    expect run_command("{star()} --reference-cycle {first} in")
-      == printed(["2,2450020.002,numbered,{tenth},primary,0.002000,0.001000,"])
-  })
-}
-
-fn warnings(lines: [Int]) -> Text {
-  lines
-    .map(line => "eclipses: warning: line {line} steers the fit, so check its time and its cycle\n")
-    .join("")
-}
-
-// The ephemeris that's printed has to give the same rows by itself.
-fn expect_refined(
-  options: Str,
-  input: Str,
-  summary: Str,
-  ephemeris: Str,
-  rows: [Str],
-  steering: [Int],
-) {
-  with_tool(() => {
-    expect run_command("{readme_star} {options}", input: input) == CommandResult {
-      stdout: "# refined from {summary}\n# {ephemeris}\n{printed(rows).stdout}",
-      stderr: warnings(steering),
-    }
-
-    expect run_command(ephemeris, input: input) == printed(rows)
-  })
+  expect run("{exact_options()} --reference-cycle {first} in")
+    == printed(["2,2450020.002,numbered,{tenth},primary,0.002000,0.001000,"])
 }
 
 test "refining steps outward to a minimum that was ambiguous" with scenarios {
@@ -254,7 +244,7 @@ test "refining steps outward to a minimum that was ambiguous" with scenarios {
     "5,2425000.21,numbered,-10000,primary,-0.000093,0.010957,",
     "6,2350000.34,numbered,-40000,secondary,-0.000255,0.026824,",
   ]
-  expect_refined("--refine", input, "4 of 5 minima; scatter 0.42", ephemeris, rows, [6])
+  expect_refined(readme_options, input, "4 of 5 minima; scatter 0.42", ephemeris, rows, [6])
 }
 
 test "a scatter above 1 widens the uncertainties" with scenarios {
@@ -272,7 +262,7 @@ test "a scatter above 1 widens the uncertainties" with scenarios {
     "4,2450750.508,numbered,300,primary,0.002714,0.001494,",
     "5,2451001.506,numbered,400,secondary,-0.001037,0.001806,",
   ]
-  expect_refined("--refine", input, "4 of 4 minima; scatter 2.03", ephemeris, rows, [5])
+  expect_refined(readme_options, input, "4 of 4 minima; scatter 2.03", ephemeris, rows, [5])
 }
 
 test "a bad timing loses its number, and its weight" with scenarios {
@@ -292,7 +282,7 @@ test "a bad timing loses its number, and its weight" with scenarios {
     "5,2449500.494,numbered,-200,primary,-0.000038,0.001222,",
     "6,2450750.496,no-fit,,,,,nearest: primary in cycle 300; residual -0.012943 +/- 0.002234",
   ]
-  expect_refined("--refine", input, "4 of 5 minima; scatter 0.37", ephemeris, rows, [])
+  expect_refined(readme_options, input, "4 of 5 minima; scatter 0.37", ephemeris, rows, [])
 }
 
 test "a tie for the new reference cycle goes to the later" with scenarios {
@@ -301,7 +291,7 @@ test "a tie for the new reference cycle goes to the later" with scenarios {
     + "--period=2.5 --period-uncertainty=0.0000399 --secondary-phase=0.4"
   rows = ["2,2450003,numbered,-6,primary,0.000000,0.000491,"]
   expect_refined(
-    "--refine --reference-cycle -7",
+    "{readme_options} --reference-cycle -7",
     input,
     "1 of 1 minima; scatter 0.00",
     ephemeris,
@@ -313,65 +303,47 @@ test "a tie for the new reference cycle goes to the later" with scenarios {
 test "--places doesn't round the refined ephemeris or the scatter" with scenarios {
   ephemeris = "--reference-cycle=1 --reference=2450003 --reference-uncertainty=0.000284 "
     + "--period=2.5 --period-uncertainty=0.0000399 --secondary-phase=0.4"
-  with_tool(() => {
-    outcome = run_command("{readme_star} --refine --places 0", input: file_of(["2450003,0.0004"]))
-    expect outcome.stdout
-      == "# refined from 1 of 1 minima; scatter 0.00\n# {ephemeris}\n"
-        + printed(["2,2450003,numbered,1,primary,0,0,"]).stdout
-  })
-}
-
-fn expect_unrefined(options: Str, rows: [Str], reason: Str) {
-  with_tool(() => {
-    expect run_command("{readme_star} --refine {options}", input: file_of(rows))
-      == CommandResult { exit_code: 4, stderr: "eclipses: can't refine: {reason}\n" }
-  })
+  outcome = run("{readme_options} --refine --places 0", file_of(["2450003,0.0004"]))
+  expect outcome.stdout
+    == "# refined from 1 of 1 minima; scatter 0.00\n# {ephemeris}\n"
+      + printed(["2,2450003,numbered,1,primary,0,0,"]).stdout
 }
 
 test "refining needs a minimum that's numbered" with scenarios {
   rows = ["2450026.1,0.001", "2425001.0,0.01"]
-  expect_unrefined("", rows[..each(2, 0)], "the given ephemeris numbers no minimum")
+  expect_unrefined(readme_options, rows[..each(2, 0)], "the given ephemeris numbers no minimum")
 }
 
 test "refining gives up on a minimum that loses and regains its number by turns" with scenarios {
   rows = ["2445000.603,0.005", "2450500.51,0.005", "2450250.504,0.001"]
-  expect_unrefined("", rows, "the numbering doesn't settle in 100 fits")
+  expect_unrefined(readme_options, rows, "the numbering doesn't settle in 100 fits")
 }
 
 test "refining never prints a value that its option would refuse" with scenarios {
   reason = "the fitted reference cycle has more than 30 digits on one side of the point"
-  expect_unrefined("--reference-cycle {"9".repeat(30)}", ["2450003,0.0001"], reason)
+  options = "{readme_options} --reference-cycle {"9".repeat(30)}"
+  expect_unrefined(options, ["2450003,0.0001"], reason)
 }
 
 test "an uncertainty of 0 is a bad row only with --refine" with scenarios {
   input = file_of(["2450003,0.001", "2450026.1,0", "x,0.001"])
-  with_tool(() => {
-    expect run_command("{readme_star} --refine", input: input) == CommandResult {
-      exit_code: 1,
-      stderr: "eclipses: line 3: the uncertainty must be above 0 with --refine\n",
-    }
-
-    expect run_command(readme_star, input: input)
-      == CommandResult { exit_code: 1, stderr: "eclipses: line 4: the time {Number.misfit}\n" }
-  })
+  expect_refused(
+    "{readme_options} --refine",
+    input,
+    3,
+    "the uncertainty must be above 0 with --refine",
+  )
+  expect_refused(readme_options, input, 4, "the time {Number.misfit}")
 }
 
 test "with --refine it's a bad option too, whatever the file holds" with scenarios {
   (name, value) = each(("--reference-uncertainty", "0.0004"), ("--period-uncertainty", "0.00004"))
-  arguments = readme_star.replace("{name} {value}", "{name} 0")
+  arguments = readme_options.replace("{name} {value}", "{name} 0")
   input = file_of([each("2450003,0.001", "x,0.001")])
-  with_tool(() => {
-    expect run_command("{arguments} --refine", input: input) == CommandResult {
-      exit_code: 2,
-      stderr: "eclipses: {name}: must be above 0 with --refine (see --help)\n",
-    }
-  })
-}
-
-const marking = "{readme_star} --mark-repeats"
-
-fn expect_marked(input: Str, rows: [Str]) {
-  with_tool(() => { expect run_command(marking, input: input) == printed(rows) })
+  expect run("{arguments} --refine", input) == CommandResult {
+    exit_code: 2,
+    stderr: "eclipses: {name}: must be above 0 with --refine (see --help)\n",
+  }
 }
 
 test "a repeat gets one row, which names the first" with scenarios {
@@ -381,7 +353,7 @@ test "a repeat gets one row, which names the first" with scenarios {
     "2450250.503,0.001",
     "2450250.503,0.001",
   ])
-  expect_marked(input, [
+  expect run(marking_options, input) == printed([
     "2,2450250.503,numbered,100,primary,0.003000,0.004142,",
     "3,2449751.498,numbered,-100,secondary,-0.002000,0.004476,",
     "4,2450250.503,repeat,,,,,same time as line 2",
@@ -396,7 +368,7 @@ test "another spelling is a repeat, and a time that's only close isn't" with sce
     "2.450250503e6,0.0010",
     "2450250.50300000000000000001,0.001",
   ])
-  expect_marked(input, [
+  expect run(marking_options, input) == printed([
     "2,2450250.503,numbered,100,primary,0.003000,0.004142,",
     "3,2450250.503,repeat,,,,,same time as line 2",
     "4,2450250.503,repeat,,,,,same time as line 2",
@@ -406,7 +378,7 @@ test "another spelling is a repeat, and a time that's only close isn't" with sce
 
 test "a minimum that isn't numbered has repeats too" with scenarios {
   input = file_of(["2425001.0,0.01", "2450026.1,0.001", "2450026.1,0.001", "2425001,0.01"])
-  expect_marked(input, [
+  expect run(marking_options, input) == printed([
     "2,2425001,ambiguous,-10000,primary,0.500000,0.400125,candidate 1 of 2",
     "2,2425001,ambiguous,-10000,secondary,-0.500000,0.400109,candidate 2 of 2",
     "3,2450026.1,no-fit,,,,,nearest: secondary in cycle 10; residual -0.400000 +/- 0.001155",
@@ -434,23 +406,21 @@ test "a repeat is neither weighed nor counted, but only with the option" with sc
     "6,2451001.506,numbered,400,secondary,-0.001037,0.001806,",
     "7,2450500.501,repeat,,,,,same time as line 3",
   ])
-  with_tool(() => {
-    expect run_command("{marking} --refine", input: input) == CommandResult {
-      stdout: "# refined from 4 of 4 minima; scatter 2.03\n# {ephemeris}\n{expected.stdout}",
-      stderr: warnings([6]),
-    }
+  expect run("{marking_options} --refine", input) == CommandResult {
+    stdout: "# refined from 4 of 4 minima; scatter 2.03\n# {ephemeris}\n{expected.stdout}",
+    stderr: warnings([6]),
+  }
 
-    expect run_command("--mark-repeats {ephemeris}", input: input) == expected
-    unmarked = run_command("{readme_star} --refine", input: input).stdout
-    expect unmarked.starts_with("# refined from 6 of 6 minima; scatter 2.10\n")
-    expect not unmarked.contains("repeat")
-  })
+  expect run("--mark-repeats {ephemeris}", input) == expected
+  unmarked = run("{readme_options} --refine", input).stdout
+  expect unmarked.starts_with("# refined from 6 of 6 minima; scatter 2.10\n")
+  expect not unmarked.contains("repeat")
 }
 
 test "a repeat's lines are the file's, and other columns don't matter" with scenarios {
   input = "# merged\ntime,uncertainty,source\n2450250.503,0.001,list A\n\n"
     + "# the second list\n2450250.503,0.001,list B\n"
-  expect_marked(input, [
+  expect run(marking_options, input) == printed([
     "3,2450250.503,numbered,100,primary,0.003000,0.004142,",
     "6,2450250.503,repeat,,,,,same time as line 3",
   ])
@@ -458,14 +428,12 @@ test "a repeat's lines are the file's, and other columns don't matter" with scen
 
 test "a bad row refuses the file, even if its time is a repeat" with scenarios {
   (options, uncertainty, problem) = each(
-    (marking, "x", Number.misfit),
-    (marking, "-0.001", "can't be negative"),
-    ("{marking} --refine", "0", "must be above 0 with --refine"),
+    (marking_options, "x", Number.misfit),
+    (marking_options, "-0.001", "can't be negative"),
+    ("{marking_options} --refine", "0", "must be above 0 with --refine"),
   )
-  with_tool(() => {
-    expect run_command(options, input: file_of(["2450003,0.001", "2450003,{uncertainty}"]))
-      == CommandResult { exit_code: 1, stderr: "eclipses: line 3: the uncertainty {problem}\n" }
-  })
+  input = file_of(["2450003,0.001", "2450003,{uncertainty}"])
+  expect_refused(options, input, 3, "the uncertainty {problem}")
 }
 
 // Keeping only the first would let the order of the rows change the verdict, or the weight.
@@ -473,26 +441,14 @@ test "one time with two uncertainties is judged and weighed twice, in either ord
   rough = each("2450250.503,0.004", "2450250.503,0.5")
   rows = ["2450250.503,0.001", "2450500.501,0.001", rough]
   (input, reversed) = (file_of(rows), file_of(rows.reversed()))
-  with_tool(() => {
-    for file in [input, reversed] {
-      expect run_command(marking, input: file) == run_command(readme_star, input: file)
-    }
+  for file in [input, reversed] {
+    expect run(marking_options, file) == run(readme_options, file)
+  }
 
-    refined = run_command("{marking} --refine", input: input)
-    expect refined == run_command("{readme_star} --refine", input: input)
-    expect run_command("{marking} --refine", input: reversed).stdout.lines()[..2]
-      == refined.stdout.lines()[..2]
-  })
-}
-
-// The report has to have each of the `excerpts`.
-fn expect_warned(arguments: Str, input: Str, lines: [Int], excerpts: [Str]) {
-  with_tool(() => {
-    outcome = run_command("{arguments} --refine", input: input)
-    expect outcome.exit_code == 0 and outcome.stderr == warnings(lines)
-    for excerpt in excerpts { expect outcome.stdout.contains(excerpt) }
-    expect run_command(arguments, input: input).stderr == ""
-  })
+  refined = run("{marking_options} --refine", input)
+  expect refined == run("{readme_options} --refine", input)
+  expect run("{marking_options} --refine", reversed).stdout.lines()[..2]
+    == refined.stdout.lines()[..2]
 }
 
 test "a distant row that got the wrong number is named" with scenarios {
@@ -504,7 +460,7 @@ test "a distant row that got the wrong number is named" with scenarios {
     "2445000.45,0.001",
   ])
   expect_warned(
-    readme_star,
+    readme_options,
     input,
     [5],
     ["# refined from 5 of 5 minima; scatter 1.35\n", "\n5,2350000.5,numbered,-40000,secondary,"],
@@ -513,7 +469,7 @@ test "a distant row that got the wrong number is named" with scenarios {
 
 test "so is a row in MJD among Julian dates" with scenarios {
   input = file_of(["2450250.5,0.001", "2437500.5,0.001", "2425000.5,0.001", "50500.0,0.001"])
-  expect_warned(readme_star.replace("0.00004", "2e-7"), input, [5], ["\n4,2425000.5,no-fit,"])
+  expect_warned(readme_options.replace("0.00004", "2e-7"), input, [5], ["\n4,2425000.5,no-fit,"])
 }
 
 test "two rows check each other, unless one is marked as a repeat" with scenarios {
@@ -525,15 +481,15 @@ test "two rows check each other, unless one is marked as a repeat" with scenario
     "2450003,0.0001",
   ])
   if each(false, true) {
-    expect_warned(marking, input, [4, 6], ["# refined from 2 of 3 minima; scatter 0.00\n"])
+    expect_warned(marking_options, input, [4, 6], ["# refined from 2 of 3 minima; scatter 0.00\n"])
   } else {
-    expect_warned(readme_star, input, [6], ["# refined from 3 of 5 minima; scatter 0.00\n"])
+    expect_warned(readme_options, input, [6], ["# refined from 3 of 5 minima; scatter 0.00\n"])
   }
 }
 
 test "a warning gives the file's line, whatever is skipped above it" with scenarios {
   input = "# Algol\n" + file_of(["", "2425001.0,0.5", "# clouds", ",", "2450003,0.0001"])
-  expect_warned(readme_star, input, [7], ["\n7,2450003,numbered,"])
+  expect_warned(readme_options, input, [7], ["\n7,2450003,numbered,"])
 }
 
 test "a phase that's slightly off can make a good primary miss, with no warning" with scenarios {
@@ -545,7 +501,7 @@ test "a phase that's slightly off can make a good primary miss, with no warning"
     "2455009.01,0.001",
   ])
   expect_warned(
-    readme_star,
+    readme_options,
     input,
     [],
     [
@@ -557,77 +513,65 @@ test "a phase that's slightly off can make a good primary miss, with no warning"
 }
 
 test "a missing file is reported" with scenarios {
-  with_tool(() => {
-    expect run_command("{star()} x")
-      == CommandResult { exit_code: 2, stderr: "eclipses: \"x\": no such file or folder\n" }
-  })
+  expect run("{exact_options()} x")
+    == CommandResult { exit_code: 2, stderr: "eclipses: \"x\": no such file or folder\n" }
 }
 
 test "a bad option is refused by name" with scenarios {
   (arguments, complaint) = each(
-    (star(period: "0"), "--period: must be above 0"),
-    (star(period: "two"), "--period must be a number"),
-    (star(period_uncertainty: "-1"), "--period-uncertainty: can't be negative"),
-    (star(phase: "1"), "--secondary-phase: must be above 0 and below 1"),
-    ("{star()} -k 0", "--multiple: must be above 0"),
-    ("{star()} --reference-cycle 0.5", "--reference-cycle: must be a whole number"),
-    ("{star()} --reference-cycle 1{"0".repeat(30)}", "--reference-cycle must be a number"),
+    (exact_options(period: "0"), "--period: must be above 0"),
+    (exact_options(period: "two"), "--period must be a number"),
+    (exact_options(period_uncertainty: "-1"), "--period-uncertainty: can't be negative"),
+    (exact_options(phase: "1"), "--secondary-phase: must be above 0 and below 1"),
+    ("{exact_options()} -k 0", "--multiple: must be above 0"),
+    ("{exact_options()} --reference-cycle 0.5", "--reference-cycle: must be a whole number"),
+    ("{exact_options()} --reference-cycle 1{"0".repeat(30)}", "--reference-cycle must be a number"),
   )
-  with_tool(() => {
-    outcome = run_command("{arguments} in")
-    expect outcome.exit_code == 2 and outcome.stdout == ""
-    expect outcome.stderr.contains(complaint)
-  })
+  outcome = run("{arguments} in")
+  expect outcome.exit_code == 2 and outcome.stdout == ""
+  expect outcome.stderr.contains(complaint)
 }
 
 test "a reader that goes away ends the tool with 141" with scenarios {
-  with_tool(() => {
-    process = start_command("{star()} in")
+  on_new_machine(() => {
+    process = start_command("{exact_options()} in")
     process.close_output()
     expect process.wait_for_exit(1m) == 141
   })
 }
 
-const wrong_width = "a row has a different number of cells than the header"
-
 test "a row of no-break spaces is skipped only if it's as wide as the header" with scenarios {
-  with_tool(() => {
-    expect run_command(readme_star, input: file_of(["\u{a0},\u{a0}", "2450003,0.001"]))
-      == printed(["3,2450003,numbered,1,primary,0.000000,0.001078,"])
-    expect_refused(file_of(["\u{a0}", "2450003,0.001"]), 2, wrong_width)
-  })
+  expect run(readme_options, file_of(["\u{a0},\u{a0}", "2450003,0.001"]))
+    == printed(["3,2450003,numbered,1,primary,0.000000,0.001078,"])
+  expect_refused(readme_options, file_of(["\u{a0}", "2450003,0.001"]), 2, wrong_width)
 }
 
 test "two files that are joined are refused at the second header" with scenarios {
   input = file_of(["2450003,0.001"]) + file_of(["2450005.5,0.001"])
-  with_tool(() => expect_refused(input, 3, "the time {Number.misfit}"))
+  expect_refused(readme_options, input, 3, "the time {Number.misfit}")
 }
 
 test "a file of only comments is refused at its first line" with scenarios {
-  with_tool(
-    () => expect_refused("# Algol\n\n# clouds\n", 1, "expected the header time,uncertainty")
-  )
+  expect_refused(readme_options, "# Algol\n\n# clouds\n", 1, "expected the header time,uncertainty")
 }
 
 test "a # line with no comma is a bad row behind a byte order mark, with no hint" with scenarios {
-  with_tool(() => expect_refused(file_of(["\u{feff}# clouds", "2450003,0.001"]), 2, wrong_width))
+  expect_refused(readme_options, file_of(["\u{feff}# clouds", "2450003,0.001"]), 2, wrong_width)
 }
 
 test "by default, 20 candidates are listed and 21 aren't" with scenarios {
-  with_tool(() => {
-    listed = run_command(readme_star, input: file_of(["2450000.75,4.1"]))
-    rows = listed.stdout.lines()[1..]
-    expect listed.exit_code == 0 and rows.size == 20
-    expect rows[0] == "2,2450000.75,ambiguous,-5,secondary,11.750000,4.100000,candidate 1 of 20"
-    expect rows[19] == "2,2450000.75,ambiguous,5,primary,-12.250000,4.100000,candidate 20 of 20"
-    expect run_command(readme_star, input: file_of(["2450000.5,4.2"])) == printed([
-      "2,2450000.5,ambiguous,,,,,candidates: primary in cycles -5 to 5; secondary in cycles -5 to 4",
-    ])
-  })
+  listed = run(readme_options, file_of(["2450000.75,4.1"]))
+  rows = listed.stdout.lines()[1..]
+  expect listed.exit_code == 0 and rows.size == 20
+  expect rows[0] == "2,2450000.75,ambiguous,-5,secondary,11.750000,4.100000,candidate 1 of 20"
+  expect rows[19] == "2,2450000.75,ambiguous,5,primary,-12.250000,4.100000,candidate 20 of 20"
+  expect run(readme_options, file_of(["2450000.5,4.2"])) == printed([
+    "2,2450000.5,ambiguous,,,,,candidates: primary in cycles -5 to 5; secondary in cycles -5 to 4",
+  ])
 }
 
 test "all of the options work together" with scenarios {
-  options = "{marking} --refine -k 2 --places 3 --max-listed 0 --reference-cycle 1e3"
+  options = "{marking_options} --refine -k 2 --places 3 --max-listed 0 --reference-cycle 1e3"
   input = file_of([
     "2450003,0.0001",
     "2450003,1e-4",
@@ -644,18 +588,16 @@ test "all of the options work together" with scenarios {
     "5,2350000.5,repeat,,,,,same time as line 4",
     "6,2450026.1,no-fit,,,,,nearest: secondary in cycle 1010; residual -0.400 +/- 0.001",
   ])
-  with_tool(() => {
-    expect run_command(options, input: input) == CommandResult {
-      stdout: "# refined from 1 of 3 minima; scatter 0.00\n# {ephemeris}\n{expected.stdout}",
-      stderr: warnings([2]),
-    }
-  })
+  expect run(options, input) == CommandResult {
+    stdout: "# refined from 1 of 3 minima; scatter 0.00\n# {ephemeris}\n{expected.stdout}",
+    stderr: warnings([2]),
+  }
 }
 
 test "a warning is printed even if the reader has already gone away" with scenarios {
-  with_tool(() => {
+  on_new_machine(() => {
     process =
-      start_command("{readme_star} --refine", piped_input: file_of(["2450003,0.0001"]).bytes)
+      start_command("{readme_options} --refine", piped_input: file_of(["2450003,0.0001"]).bytes)
     process.close_output()
     expect process.wait_for_exit(1m) == 141
     expect process.stderr() == warnings([2])
