@@ -83,12 +83,68 @@ fn expect_warned(options: Str, input: Str, lines: [Int], excerpts: [Str]) {
   expect run(options, input).stderr == ""
 }
 
+// ## Options, input and output
+
 test "reads a file or standard input" with scenarios {
   expected = printed(["2,2450020.002,numbered,10,primary,0.002000,0.001000,"])
   expect run("{exact_options()} in") == expected
   expect run("{exact_options()} -", one_minimum) == expected
   expect run(exact_options(), one_minimum) == expected
 }
+
+test "a missing file is reported" with scenarios {
+  expect run("{exact_options()} x")
+    == CommandResult { exit_code: 2, stderr: "eclipses: \"x\": no such file or folder\n" }
+}
+
+test "a bad option is refused by name" with scenarios {
+  (arguments, complaint) = each(
+    (exact_options(period: "0"), "--period: must be above 0"),
+    (exact_options(period: "two"), "--period must be a number"),
+    (exact_options(period_uncertainty: "-1"), "--period-uncertainty: can't be negative"),
+    (exact_options(phase: "1"), "--secondary-phase: must be above 0 and below 1"),
+    ("{exact_options()} -k 0", "--multiple: must be above 0"),
+    ("{exact_options()} --reference-cycle 0.5", "--reference-cycle: must be a whole number"),
+    ("{exact_options()} --reference-cycle 1{"0".repeat(30)}", "--reference-cycle must be a number"),
+  )
+  outcome = run("{arguments} in")
+  expect outcome.exit_code == 2 and outcome.stdout == ""
+  expect outcome.stderr.contains(complaint)
+}
+
+test "all of the options work together" with scenarios {
+  options = "{marking_options} --refine -k 2 --places 3 --max-listed 0 --reference-cycle 1e3"
+  input = file_of([
+    "2450003,0.0001",
+    "2450003,1e-4",
+    "2350000.5,0.5",
+    "2350000.5,0.5",
+    "2450026.1,0.001",
+  ])
+  ephemeris = "--reference-cycle=1001 --reference=2450003 --reference-uncertainty=0.000097 "
+    + "--period=2.5 --period-uncertainty=0.0000398 --secondary-phase=0.4"
+  expected = printed([
+    "2,2450003,numbered,1001,primary,0.000,0.000,",
+    "3,2450003,repeat,,,,,same time as line 2",
+    "4,2350000.5,ambiguous,,,,,candidates: primary in cycles -39001 to -38999; secondary in cycles -39001 to -39000",
+    "5,2350000.5,repeat,,,,,same time as line 4",
+    "6,2450026.1,no-fit,,,,,nearest: secondary in cycle 1010; residual -0.400 +/- 0.001",
+  ])
+  expect run(options, input) == CommandResult {
+    stdout: "# refined from 1 of 3 minima; scatter 0.00\n# {ephemeris}\n{expected.stdout}",
+    stderr: warnings([2]),
+  }
+}
+
+test "a reader that goes away ends the tool with 141" with scenarios {
+  on_new_machine(() => {
+    process = start_command("{exact_options()} in")
+    process.close_output()
+    expect process.wait_for_exit(1m) == 141
+  })
+}
+
+// ## Verdicts
 
 test "each minimum gets its verdict, in the order given" with scenarios {
   input = "time,uncertainty\n2450000.4,0.2\n2449998.79,0.01\n2450001.3,0.01\n"
@@ -128,9 +184,68 @@ test "too many candidates to list are given as ranges" with scenarios {
   ])
 }
 
+test "by default, 20 candidates are listed and 21 aren't" with scenarios {
+  listed = run(readme_options, file_of(["2450000.75,4.1"]))
+  rows = listed.stdout.lines()[1..]
+  expect listed.exit_code == 0 and rows.size == 20
+  expect rows[0] == "2,2450000.75,ambiguous,-5,secondary,11.750000,4.100000,candidate 1 of 20"
+  expect rows[19] == "2,2450000.75,ambiguous,5,primary,-12.250000,4.100000,candidate 20 of 20"
+  expect run(readme_options, file_of(["2450000.5,4.2"])) == printed([
+    "2,2450000.5,ambiguous,,,,,candidates: primary in cycles -5 to 5; secondary in cycles -5 to 4",
+  ])
+}
+
+test "every cycle is counted from the reference cycle, in notes too" with scenarios {
+  input = file_of(["2450250.503,0.001", "2450026.1,0.001", "2425001.0,0.01"])
+  expect run("{readme_options} --reference-cycle 1000 --max-listed 1", input) == printed([
+    "2,2450250.503,numbered,1100,primary,0.003000,0.004142,",
+    "3,2450026.1,no-fit,,,,,nearest: secondary in cycle 1010; residual -0.400000 +/- 0.001155",
+    "4,2425001,ambiguous,,,,,candidates: primary in cycle -9000; secondary in cycle -9000",
+  ])
+}
+
+test "the reference cycle may have 30 digits, and either sign" with scenarios {
+  nines = "9".repeat(29)
+  (first, tenth) = each(("{nines}9", "1{"0".repeat(29)}9"), ("-{nines}9", "-{nines[1..]}89"))
+  expect run("{exact_options()} --reference-cycle {first} in")
+    == printed(["2,2450020.002,numbered,{tenth},primary,0.002000,0.001000,"])
+}
+
+// ## Headers and rows
+
 test "a bad row prints no results" with scenarios {
   expect_refused(exact_options(), "{one_minimum}1,-1\n", 3, "the uncertainty can't be negative")
 }
+
+test "a row of no-break spaces is skipped only if it's as wide as the header" with scenarios {
+  expect run(readme_options, file_of(["\u{a0},\u{a0}", "2450003,0.001"]))
+    == printed(["3,2450003,numbered,1,primary,0.000000,0.001078,"])
+  expect_refused(readme_options, file_of(["\u{a0}", "2450003,0.001"]), 2, wrong_width)
+}
+
+test "a file of only comments is refused at its first line" with scenarios {
+  expect_refused(readme_options, "# Algol\n\n# clouds\n", 1, "expected the header time,uncertainty")
+}
+
+test "two files that are joined are refused at the second header" with scenarios {
+  input = file_of(["2450003,0.001"]) + file_of(["2450005.5,0.001"])
+  expect_refused(readme_options, input, 3, "the time {Number.misfit}")
+}
+
+test "a report is refused as input, at its header" with scenarios {
+  (options, line) = each(("", 1), ("--refine", 3))
+  input = file_of(["2450250.503,0.001", "2425001.0,0.01"])
+  output = run("{readme_options} {options}", input).stdout
+  problem = "this is a report, so give the original minima instead"
+  expect_refused(readme_options, output, line, problem)
+}
+
+test "a file with only some of a report's columns is read" with scenarios {
+  input = "time,cycle,type,residual,uncertainty,note\n2450003,1,p,0,0.001,ok\n"
+  expect run(readme_options, input) == printed(["2,2450003,numbered,1,primary,0.000000,0.001078,"])
+}
+
+// ## Lines that begin with #
 
 test "a row that begins with # gets a verdict or a refusal" with scenarios {
   expect run(exact_options(phase: "0.5"), "id,time,uncertainty\n#1,2450003,0.001\n")
@@ -156,12 +271,28 @@ test "a # line that could be a row refuses the file above the header" with scena
   expect_refused(readme_options, input, 1, problem)
 }
 
-test "other # lines are comments or rows, as they look" with scenarios {
+test "a # line that isn't misplaced is a comment or a row, as it looks" with scenarios {
   input = "#Algol\n# b,2445000.45,0.001\nid,time,uncertainty\n#1,2450003,0.001\n# clouds\n"
     + "\"# 2\",2450005.5,0.001\n"
   expect run(readme_options, input) == printed([
     "4,2450003,numbered,1,primary,0.000000,0.001078,",
     "6,2450005.5,numbered,2,primary,0.000000,0.001080,",
+  ])
+}
+
+test "a # line with no comma is a bad row behind a byte order mark, with no hint" with scenarios {
+  expect_refused(readme_options, file_of(["\u{feff}# clouds", "2450003,0.001"]), 2, wrong_width)
+}
+
+// ## Quotes and line breaks
+
+test "CRLF endings, quotes in comments and cells that end on their line are read" with scenarios {
+  input = "# taken with the 8\" reflector\r\nobserver,time,uncertainty,note\r\n"
+    + "\"Lee, A\",2450003,0.001,\"6\"\" lens, 2 h\"\r\n# the \"old mirror\r\n"
+    + "Bo,2450004.001,0.001,\r\n"
+  expect run(readme_options, input) == printed([
+    "3,2450003,numbered,1,primary,0.000000,0.001078,",
+    "5,2450004.001,numbered,1,secondary,0.001000,0.001078,",
   ])
 }
 
@@ -183,49 +314,12 @@ test "a note or a heading that doesn't end on its line is refused where it opens
   expect_refused(readme_options, input, line, open_cell)
 }
 
-test "a bad row above such a cell is the one that's reported" with scenarios {
+test "a bad row above a cell with a line break is the one that's reported" with scenarios {
   input = "time,uncertainty,note\nx,0.001,\n2450003,0.001,\"clouds\nlater\"\n"
   expect_refused(readme_options, input, 2, "the time {Number.misfit}")
 }
 
-test "CRLF endings, quotes in comments and cells that end on their line are read" with scenarios {
-  input = "# taken with the 8\" reflector\r\nobserver,time,uncertainty,note\r\n"
-    + "\"Lee, A\",2450003,0.001,\"6\"\" lens, 2 h\"\r\n# the \"old mirror\r\n"
-    + "Bo,2450004.001,0.001,\r\n"
-  expect run(readme_options, input) == printed([
-    "3,2450003,numbered,1,primary,0.000000,0.001078,",
-    "5,2450004.001,numbered,1,secondary,0.001000,0.001078,",
-  ])
-}
-
-test "a report is refused as input, at its header" with scenarios {
-  (options, line) = each(("", 1), ("--refine", 3))
-  input = file_of(["2450250.503,0.001", "2425001.0,0.01"])
-  output = run("{readme_options} {options}", input).stdout
-  problem = "this is a report, so give the original minima instead"
-  expect_refused(readme_options, output, line, problem)
-}
-
-test "a file with only some of a report's columns is read" with scenarios {
-  input = "time,cycle,type,residual,uncertainty,note\n2450003,1,p,0,0.001,ok\n"
-  expect run(readme_options, input) == printed(["2,2450003,numbered,1,primary,0.000000,0.001078,"])
-}
-
-test "every cycle is counted from the reference cycle, in notes too" with scenarios {
-  input = file_of(["2450250.503,0.001", "2450026.1,0.001", "2425001.0,0.01"])
-  expect run("{readme_options} --reference-cycle 1000 --max-listed 1", input) == printed([
-    "2,2450250.503,numbered,1100,primary,0.003000,0.004142,",
-    "3,2450026.1,no-fit,,,,,nearest: secondary in cycle 1010; residual -0.400000 +/- 0.001155",
-    "4,2425001,ambiguous,,,,,candidates: primary in cycle -9000; secondary in cycle -9000",
-  ])
-}
-
-test "the reference cycle may have 30 digits, and either sign" with scenarios {
-  nines = "9".repeat(29)
-  (first, tenth) = each(("{nines}9", "1{"0".repeat(29)}9"), ("-{nines}9", "-{nines[1..]}89"))
-  expect run("{exact_options()} --reference-cycle {first} in")
-    == printed(["2,2450020.002,numbered,{tenth},primary,0.002000,0.001000,"])
-}
+// ## Refining
 
 test "refining steps outward to a minimum that was ambiguous" with scenarios {
   input = file_of([
@@ -336,7 +430,7 @@ test "an uncertainty of 0 is a bad row only with --refine" with scenarios {
   expect_refused(readme_options, input, 4, "the time {Number.misfit}")
 }
 
-test "with --refine it's a bad option too, whatever the file holds" with scenarios {
+test "with --refine, an uncertainty of 0 is a bad option, whatever the file holds" with scenarios {
   (name, value) = each(("--reference-uncertainty", "0.0004"), ("--period-uncertainty", "0.00004"))
   arguments = readme_options.replace("{name} {value}", "{name} 0")
   input = file_of([each("2450003,0.001", "x,0.001")])
@@ -345,6 +439,81 @@ test "with --refine it's a bad option too, whatever the file holds" with scenari
     stderr: "eclipses: {name}: must be above 0 with --refine (see --help)\n",
   }
 }
+
+// ## Rows that steer the fit
+
+test "a distant row that got the wrong number gets a warning" with scenarios {
+  input = file_of([
+    "2450250.5,0.001",
+    "2450125.5,0.001",
+    "2449875.5,0.001",
+    "2350000.5,0.01",
+    "2445000.45,0.001",
+  ])
+  expect_warned(
+    readme_options,
+    input,
+    [5],
+    ["# refined from 5 of 5 minima; scatter 1.35\n", "\n5,2350000.5,numbered,-40000,secondary,"],
+  )
+}
+
+test "a row in MJD among Julian dates gets a warning" with scenarios {
+  input = file_of(["2450250.5,0.001", "2437500.5,0.001", "2425000.5,0.001", "50500.0,0.001"])
+  expect_warned(readme_options.replace("0.00004", "2e-7"), input, [5], ["\n4,2425000.5,no-fit,"])
+}
+
+test "two equal rows don't steer, unless one is marked as a repeat" with scenarios {
+  input = file_of([
+    "2450026.1,0.001",
+    "2450026.1,0.001",
+    "2452500.5,0.001",
+    "2452500.5,0.001",
+    "2450003,0.0001",
+  ])
+  if each(false, true) {
+    expect_warned(marking_options, input, [4, 6], ["# refined from 2 of 3 minima; scatter 0.00\n"])
+  } else {
+    expect_warned(readme_options, input, [6], ["# refined from 3 of 5 minima; scatter 0.00\n"])
+  }
+}
+
+test "a warning gives the file's line, whatever is skipped above it" with scenarios {
+  input = "# Algol\n" + file_of(["", "2425001.0,0.5", "# clouds", ",", "2450003,0.0001"])
+  expect_warned(readme_options, input, [7], ["\n7,2450003,numbered,"])
+}
+
+test "a warning is printed even if the reader has already gone away" with scenarios {
+  on_new_machine(() => {
+    process =
+      start_command("{readme_options} --refine", piped_input: file_of(["2450003,0.0001"]).bytes)
+    process.close_output()
+    expect process.wait_for_exit(1m) == 141
+    expect process.stderr() == warnings([2])
+  })
+}
+
+test "a phase that's slightly off can make a good primary miss, with no warning" with scenarios {
+  input = file_of([
+    "2455000.5,0.001",
+    "2455001.51,0.001",
+    "2455004.01,0.001",
+    "2455006.51,0.001",
+    "2455009.01,0.001",
+  ])
+  expect_warned(
+    readme_options,
+    input,
+    [],
+    [
+      "# refined from 4 of 5 minima; scatter 0.06\n",
+      " --period=2.500004995 --period-uncertainty=0.00000032 ",
+      "\n2,2455000.5,no-fit,",
+    ],
+  )
+}
+
+// ## Repeats
 
 test "a repeat gets one row, which names the first" with scenarios {
   input = file_of([
@@ -361,7 +530,7 @@ test "a repeat gets one row, which names the first" with scenarios {
   ])
 }
 
-test "another spelling is a repeat, and a time that's only close isn't" with scenarios {
+test "a respelled timing is a repeat, and a time that's only close isn't" with scenarios {
   input = file_of([
     "2450250.503,0.001",
     "2450250.5030,1e-3",
@@ -387,7 +556,7 @@ test "a minimum that isn't numbered has repeats too" with scenarios {
   ])
 }
 
-test "a repeat is neither weighed nor counted, but only with the option" with scenarios {
+test "a repeat is neither weighed nor counted, but only with --mark-repeats" with scenarios {
   input = file_of([
     "2450250.503,0.001",
     "2450500.501,0.001",
@@ -449,157 +618,4 @@ test "one time with two uncertainties is judged and weighed twice, in either ord
   expect refined == run("{readme_options} --refine", input)
   expect run("{marking_options} --refine", reversed).stdout.lines()[..2]
     == refined.stdout.lines()[..2]
-}
-
-test "a distant row that got the wrong number is named" with scenarios {
-  input = file_of([
-    "2450250.5,0.001",
-    "2450125.5,0.001",
-    "2449875.5,0.001",
-    "2350000.5,0.01",
-    "2445000.45,0.001",
-  ])
-  expect_warned(
-    readme_options,
-    input,
-    [5],
-    ["# refined from 5 of 5 minima; scatter 1.35\n", "\n5,2350000.5,numbered,-40000,secondary,"],
-  )
-}
-
-test "so is a row in MJD among Julian dates" with scenarios {
-  input = file_of(["2450250.5,0.001", "2437500.5,0.001", "2425000.5,0.001", "50500.0,0.001"])
-  expect_warned(readme_options.replace("0.00004", "2e-7"), input, [5], ["\n4,2425000.5,no-fit,"])
-}
-
-test "two rows check each other, unless one is marked as a repeat" with scenarios {
-  input = file_of([
-    "2450026.1,0.001",
-    "2450026.1,0.001",
-    "2452500.5,0.001",
-    "2452500.5,0.001",
-    "2450003,0.0001",
-  ])
-  if each(false, true) {
-    expect_warned(marking_options, input, [4, 6], ["# refined from 2 of 3 minima; scatter 0.00\n"])
-  } else {
-    expect_warned(readme_options, input, [6], ["# refined from 3 of 5 minima; scatter 0.00\n"])
-  }
-}
-
-test "a warning gives the file's line, whatever is skipped above it" with scenarios {
-  input = "# Algol\n" + file_of(["", "2425001.0,0.5", "# clouds", ",", "2450003,0.0001"])
-  expect_warned(readme_options, input, [7], ["\n7,2450003,numbered,"])
-}
-
-test "a phase that's slightly off can make a good primary miss, with no warning" with scenarios {
-  input = file_of([
-    "2455000.5,0.001",
-    "2455001.51,0.001",
-    "2455004.01,0.001",
-    "2455006.51,0.001",
-    "2455009.01,0.001",
-  ])
-  expect_warned(
-    readme_options,
-    input,
-    [],
-    [
-      "# refined from 4 of 5 minima; scatter 0.06\n",
-      " --period=2.500004995 --period-uncertainty=0.00000032 ",
-      "\n2,2455000.5,no-fit,",
-    ],
-  )
-}
-
-test "a missing file is reported" with scenarios {
-  expect run("{exact_options()} x")
-    == CommandResult { exit_code: 2, stderr: "eclipses: \"x\": no such file or folder\n" }
-}
-
-test "a bad option is refused by name" with scenarios {
-  (arguments, complaint) = each(
-    (exact_options(period: "0"), "--period: must be above 0"),
-    (exact_options(period: "two"), "--period must be a number"),
-    (exact_options(period_uncertainty: "-1"), "--period-uncertainty: can't be negative"),
-    (exact_options(phase: "1"), "--secondary-phase: must be above 0 and below 1"),
-    ("{exact_options()} -k 0", "--multiple: must be above 0"),
-    ("{exact_options()} --reference-cycle 0.5", "--reference-cycle: must be a whole number"),
-    ("{exact_options()} --reference-cycle 1{"0".repeat(30)}", "--reference-cycle must be a number"),
-  )
-  outcome = run("{arguments} in")
-  expect outcome.exit_code == 2 and outcome.stdout == ""
-  expect outcome.stderr.contains(complaint)
-}
-
-test "a reader that goes away ends the tool with 141" with scenarios {
-  on_new_machine(() => {
-    process = start_command("{exact_options()} in")
-    process.close_output()
-    expect process.wait_for_exit(1m) == 141
-  })
-}
-
-test "a row of no-break spaces is skipped only if it's as wide as the header" with scenarios {
-  expect run(readme_options, file_of(["\u{a0},\u{a0}", "2450003,0.001"]))
-    == printed(["3,2450003,numbered,1,primary,0.000000,0.001078,"])
-  expect_refused(readme_options, file_of(["\u{a0}", "2450003,0.001"]), 2, wrong_width)
-}
-
-test "two files that are joined are refused at the second header" with scenarios {
-  input = file_of(["2450003,0.001"]) + file_of(["2450005.5,0.001"])
-  expect_refused(readme_options, input, 3, "the time {Number.misfit}")
-}
-
-test "a file of only comments is refused at its first line" with scenarios {
-  expect_refused(readme_options, "# Algol\n\n# clouds\n", 1, "expected the header time,uncertainty")
-}
-
-test "a # line with no comma is a bad row behind a byte order mark, with no hint" with scenarios {
-  expect_refused(readme_options, file_of(["\u{feff}# clouds", "2450003,0.001"]), 2, wrong_width)
-}
-
-test "by default, 20 candidates are listed and 21 aren't" with scenarios {
-  listed = run(readme_options, file_of(["2450000.75,4.1"]))
-  rows = listed.stdout.lines()[1..]
-  expect listed.exit_code == 0 and rows.size == 20
-  expect rows[0] == "2,2450000.75,ambiguous,-5,secondary,11.750000,4.100000,candidate 1 of 20"
-  expect rows[19] == "2,2450000.75,ambiguous,5,primary,-12.250000,4.100000,candidate 20 of 20"
-  expect run(readme_options, file_of(["2450000.5,4.2"])) == printed([
-    "2,2450000.5,ambiguous,,,,,candidates: primary in cycles -5 to 5; secondary in cycles -5 to 4",
-  ])
-}
-
-test "all of the options work together" with scenarios {
-  options = "{marking_options} --refine -k 2 --places 3 --max-listed 0 --reference-cycle 1e3"
-  input = file_of([
-    "2450003,0.0001",
-    "2450003,1e-4",
-    "2350000.5,0.5",
-    "2350000.5,0.5",
-    "2450026.1,0.001",
-  ])
-  ephemeris = "--reference-cycle=1001 --reference=2450003 --reference-uncertainty=0.000097 "
-    + "--period=2.5 --period-uncertainty=0.0000398 --secondary-phase=0.4"
-  expected = printed([
-    "2,2450003,numbered,1001,primary,0.000,0.000,",
-    "3,2450003,repeat,,,,,same time as line 2",
-    "4,2350000.5,ambiguous,,,,,candidates: primary in cycles -39001 to -38999; secondary in cycles -39001 to -39000",
-    "5,2350000.5,repeat,,,,,same time as line 4",
-    "6,2450026.1,no-fit,,,,,nearest: secondary in cycle 1010; residual -0.400 +/- 0.001",
-  ])
-  expect run(options, input) == CommandResult {
-    stdout: "# refined from 1 of 3 minima; scatter 0.00\n# {ephemeris}\n{expected.stdout}",
-    stderr: warnings([2]),
-  }
-}
-
-test "a warning is printed even if the reader has already gone away" with scenarios {
-  on_new_machine(() => {
-    process =
-      start_command("{readme_options} --refine", piped_input: file_of(["2450003,0.0001"]).bytes)
-    process.close_output()
-    expect process.wait_for_exit(1m) == 141
-    expect process.stderr() == warnings([2])
-  })
 }
