@@ -13,6 +13,44 @@ fn refusal(input: [u8]) -> Text {
   "accepted"
 }
 
+// ## Writing rows
+// `csv_row` is the one writer. The types here and beside the tests only choose what it's given.
+
+// How a person or a program writes CSV, none of which changes what a file says.
+data Style { quotes_all: Bool = false, pads_cells: Bool = false, ends_with_cr: Bool = false }
+
+// The cells may have quotes of their own. A first cell that would look like a comment gets some.
+fn csv_row(take cells: List<Text>, style: Style = Style {}) -> Text {
+  for at, edit cell in cells {
+    needs_quotes = style.quotes_all or (at == 0 and cell.starts_with("# "))
+    if needs_quotes and not cell.starts_with("\"") { cell = "\"{cell}\"" }
+    if style.pads_cells { cell = " {cell}\t" }
+  }
+
+  cells.join(",") + if style.ends_with_cr { "\r\n" } else { "\n" }
+}
+
+fn reordered(cells: [Text], order: [Int]) -> List<Text> { order.map(at => cells[at]) }
+
+// Well-formed cells for a column that's ignored.
+table IgnoredCell | cell: Str {
+  blank           | ""
+  word            | "Kim"
+  numbered        | "#1"
+  spaced          | "# 1"
+  missing         | "#N/A"
+  quoted          | "\"#1, A\""
+  doubled         | "\"6\"\" lens\""
+}
+
+// Lines that may come between two rows.
+table SkippedLine | text: Str {
+  nothing         | ""
+  blank           | "\r\n"
+  comment         | "# 6\" lens\n"
+  empty_cells     | ", ,\n"
+}
+
 test "reads each minimum with its line, in the order given" {
   expect parse("{header}9.5,0.1\n-2,0\n9.5,1e-1") == [
     Observation { line: 2, minimum: seen("9.5", "0.1") },
@@ -187,52 +225,34 @@ test "no minimum is dropped or changed" (written: List<(Int, u32)>) {
     == written.map(((time, error)) => seen("{time}e-9", "{error}e-9"))
 }
 
-table Label | cell: Str {
-  blank     | ""
-  word      | "Kim"
-  numbered  | "#1"
-  spaced    | "# 1"
-  missing   | "#N/A"
-  quoted    | "\"#1, A\""
-  doubled   | "\"6\"\" lens\""
-}
-
-table Filler  | lines: Str {
-  nothing     | ""
-  blank       | "\r\n"
-  comment     | "# 6\" lens\n"
-  empty_cells | ", ,\n"
-}
-
-test "each minimum keeps its line, whatever is around it" (written: List<(Filler, Label, i8, u8)>) {
+test "each minimum keeps its line, whatever is around it" (
+  written: List<(SkippedLine, IgnoredCell, i8, u8)>,
+) {
   order = each([0, 1, 2], [0, 2, 1], [1, 0, 2], [1, 2, 0], [2, 0, 1], [2, 1, 0])
-  var input = in_order(["id", "time", "uncertainty"], order), expected = List<Observation>()
-  for (filler, label, time, error) in written {
-    input.add(filler.lines)
+  var input = csv_row(reordered(["id", "time", "uncertainty"], order))
+  var expected = List<Observation>()
+  for (skipped, id, time, error) in written {
+    input.add(skipped.text)
     expected.push(Observation { line: input.count("\n") + 1, minimum: seen("{time}", "{error}") })
-    input.add(in_order([label.cell, "{time}", "{error}"], order))
+    input.add(csv_row(reordered([id.cell, "{time}", "{error}"], order)))
   }
 
   expect parse(input) == expected
 }
 
-// Writes a row, and quotes a first cell that would make it look like a comment.
-fn in_order(cells: [Text], order: [Int]) -> Text {
-  var row = order.map(at => cells[at])
-  if row[0].starts_with("# ") { row[0] = "\"{row[0]}\"" }
-  row.join(",") + "\n"
-}
-
-// Returns a header and its rows, with any column first.
-fn lines_of(written: [(Label, i8, u8)]) -> List<Text> {
+// Returns the lines of a good file, with each column first in turn, for tests that then move one.
+fn header_and_rows(written: [(IgnoredCell, i8, u8)]) -> List<Text> {
   order = each([0, 1, 2], [1, 2, 0], [2, 0, 1])
-  [in_order(["id", "time", "uncertainty"], order)]
-    + written.map(((label, time, error)) => in_order([label.cell, "{time}", "{error}"], order))
+  var rows: List<List<Text>> = [["id", "time", "uncertainty"]]
+  for (id, time, error) in written { rows.push([id.cell, "{time}", "{error}"]) }
+  rows.map(cells => csv_row(reordered(cells, order)))
 }
 
-test "a row that's commented out never counts, wherever it is" (written: [(Label, i8, u8); 3]) {
+test "a row that's commented out never counts, wherever it is" (
+  written: [(IgnoredCell, i8, u8); 3],
+) {
   set_time_limit(120s)
-  var lines = lines_of(written)
+  var lines = header_and_rows(written)
   unwanted = lines.remove(3)
   at = each(0..=3)
   lines.insert(at, "{each("# ", "#\t", "#  ", "# # ")}{unwanted}")
@@ -243,8 +263,8 @@ test "a row that's commented out never counts, wherever it is" (written: [(Label
   }
 }
 
-test "a row that's moved above the header refuses the file" (written: [(Label, i8, u8); 3]) {
-  var lines = lines_of(written)
+test "a row that's moved above the header refuses the file" (written: [(IgnoredCell, i8, u8); 3]) {
+  var lines = header_and_rows(written)
   heading = lines.remove(0)
   lines.insert(each(1..=3), heading)
   expect refusal(lines.join("")).starts_with("1: ")
@@ -257,39 +277,24 @@ test "no # line is a row below the header, and skipped above it" {
   expect refusal(below).starts_with("2: ") or refusal(above).starts_with("1: ")
 }
 
-// How a person or a program writes CSV, none of which changes what a file says.
-data Style { quotes_all: Bool, pads_cells: Bool, ends_with_cr: Bool }
-
-fn Style.row(self, cells: [Text]) -> Text {
-  written = cells.map(cell => {
-    quoted: Text = if @quotes_all and not cell.starts_with("\"") { "\"{cell}\"" } else { cell }
-    if @pads_cells { " {quoted}\t" } else { quoted }
-  })
-
-  written.join(",") + if @ends_with_cr { "\r\n" } else { "\n" }
-}
-
 type Width = Int where 0 <= it <= 7
 
-// A row with three columns that are ignored, below a row of `empty_cells`.
-data Entry { empty_cells: Width, style: Style, others: [Label; 3] }
+// All that's around a row's time and uncertainty: a row of `empty_cells` above, and three columns.
+data Surroundings { empty_cells: Width, style: Style, others: [IgnoredCell; 3] }
 
-fn Entry.write(self, edit input: Text, time: Str, uncertainty: Str) -> Int {
-  input.add(@style.row(List.filled(@empty_cells, "")))
-  line = input.count("\n") + 1
-  input.add(@style.row([time, @others[0].cell, @others[1].cell, uncertainty, @others[2].cell]))
-  line
+fn Surroundings.around(self, time: Str, uncertainty: Str) -> Text {
+  csv_row(List.filled(@empty_cells, ""), @style)
+    + csv_row([time, @others[0].cell, @others[1].cell, uncertainty, @others[2].cell], @style)
 }
 
 test "style, empty rows and other columns don't change what's read" (
-  heading: Entry,
-  written: List<(Entry, i8, u8)>,
+  heading: Surroundings,
+  written: List<(Surroundings, i8, u8)>,
 ) {
-  var input = "", expected = List<Observation>()
-  _ = heading.write(edit input, "time", "uncertainty")
-  for (entry, time, error) in written {
-    line = entry.write(edit input, "{time}", "{error}")
-    expected.push(Observation { line, minimum: seen("{time}", "{error}") })
+  var input = heading.around("time", "uncertainty"), expected = List<Observation>()
+  for (surroundings, time, error) in written {
+    input.add(surroundings.around("{time}", "{error}"))
+    expected.push(Observation { line: input.count("\n"), minimum: seen("{time}", "{error}") })
   }
 
   expect parse(input) == expected
@@ -297,11 +302,11 @@ test "style, empty rows and other columns don't change what's read" (
 
 test "a report's header is refused however it's written, but not without one of its columns" (
   style: Style,
-  others: List<Label>,
+  others: List<IgnoredCell>,
   seed: u64,
 ) {
   missing = each("", "line", "status", "cycle", "type", "residual", "note")
-  var rng = random.new(seed), names = others.map(label => copy label.name)
+  var rng = random.new(seed), names = others.map(other => copy other.name)
   for name in report_header.text.trim().split(',') {
     if name != missing {
       names.push(if rng.below(2) == 0 { name.upper_ascii() } else { " {name}" })
@@ -309,7 +314,7 @@ test "a report's header is refused however it's written, but not without one of 
   }
 
   rng.shuffle(edit names)
-  expect refusal(style.row(names))
+  expect refusal(csv_row(names, style))
     .starts_with(if missing == "" { "1: this is a report" } else { "accepted" })
 }
 
@@ -318,9 +323,9 @@ test "a report's columns are counted once each, even if they're repeated" {
   expect refusal(report_header.text.replace("line", "note")) == "accepted"
 }
 
-type Spelling = bare | quoted | doubtful
+type NumberSpelling = bare | quoted | doubtful
 
-fn Spelling.write(self, number: Int) -> Text {
+fn NumberSpelling.cell(self, number: Int) -> Text {
   match self {
     :bare => "{number}"
     :quoted => "\"{number}\""
@@ -328,14 +333,12 @@ fn Spelling.write(self, number: Int) -> Text {
   }
 }
 
-data Typed { label: Label, time: Spelling, uncertainty: Spelling }
-
-const wide_header: List<Text> = ["id", "time", "by", "uncertainty", "note"]
-
-test "wherever two quotes stray, a file that's accepted has every minimum" (typed: [Typed; 3]) {
-  var cells = copy wide_header
-  for time, row in typed {
-    cells.extend([row.label.cell, row.time.write(time), "Kim", row.uncertainty.write(0), ""])
+test "wherever two quotes stray, a file that's accepted has every minimum" (
+  written: [(IgnoredCell, NumberSpelling, NumberSpelling); 3],
+) {
+  var cells: List<Text> = ["id", "time", "by", "uncertainty", "note"]
+  for index, (id, time, uncertainty) in written {
+    cells.extend([id.cell, time.cell(index), "Kim", uncertainty.cell(0), ""])
   }
 
   order = each([0, 1, 2, 3, 4], [1, 3, 0, 2, 4], [4, 2, 0, 3, 1])
@@ -346,43 +349,50 @@ test "wherever two quotes stray, a file that's accepted has every minimum" (type
       var marked = copy cells
       marked[first] = opening
       marked[second] = closing
-      input = marked.chunks(5).map(row => in_order(row, order)).join("")
+      input = marked.chunks(5).map(row => csv_row(reordered(row, order))).join("")
       expect refusal(input) != "accepted"
         or parse(input).map(observation => observation.minimum) == [seen("0"), seen("1"), seen("2")]
     }
   }
 }
 
-table Jotting | cell: Str      | is_whole: Bool {
-  blank       | ""             | true
-  quoted      | "\"6\"\", A\"" | true
-  ditto       | "\""           | false
-  opening     | " \"faint"     | false
-  closing     | "6\""          | false
+// Cells whose quotes may not pair up.
+table SuspectCell | cell: Str      | is_good: Bool {
+  blank           | ""             | true
+  quoted          | "\"6\"\", A\"" | true
+  ditto           | "\""           | false
+  opening         | " \"faint"     | false
+  closing         | "6\""          | false
 }
 
-data Jotted { first: Jotting, has_numbers: Bool, last: Jotting }
+// A row that may be bad in its quotes, its numbers or both.
+data SuspectRow { first: SuspectCell, has_numbers: Bool, last: SuspectCell }
 
-fn Jotted.write(self, time: Int) -> Text {
-  numbers: Text = if @has_numbers { "{time},0" } else { "#N/A,#N/A" }
-  "{@first.cell},{numbers},{@last.cell}"
+fn SuspectRow.cells(self, time: Str) -> List<Text> {
+  (time_cell, uncertainty) = if @has_numbers { (time, "0") } else { ("#N/A", "#N/A") }
+  [@first.cell, time_cell, uncertainty, @last.cell]
 }
 
-fn Jotted.is_good(self) -> Bool { @first.is_whole and @has_numbers and @last.is_whole }
+fn SuspectRow.is_good(self) -> Bool { @first.is_good and @has_numbers and @last.is_good }
 
-fn any_jotted() -> Jotted {
-  Jotted { first: each(Jotting.all), has_numbers: each(true, false), last: each(Jotting.all) }
+fn each_suspect_row() -> SuspectRow {
+  SuspectRow {
+    first: each(SuspectCell.all),
+    has_numbers: each(true, false),
+    last: each(SuspectCell.all),
+  }
 }
 
 test "each row gets its own verdict and line, or the first bad one refuses the file" {
-  upper = any_jotted()
-  lower = any_jotted()
+  upper = each_suspect_row()
+  lower = each_suspect_row()
   for ending in ["\n", "\r\n", "\r"] {
-    for filler in Filler.all {
-      above = "by,time,uncertainty,note\n{upper.write(5)}{ending}{filler.lines}"
-      input = "{above}{lower.write(6)}\n"
+    upper_row = csv_row(upper.cells("5")).replace("\n", ending)
+    for skipped in SkippedLine.all {
+      above = "by,time,uncertainty,note\n{upper_row}{skipped.text}"
+      input = above + csv_row(lower.cells("6"))
       lower_line = above.count("\n") + 1
-      if ending == "\r" and filler is not :blank or not upper.is_good() {
+      if ending == "\r" and skipped is not :blank or not upper.is_good() {
         expect refusal(input).starts_with("2: ")
       } else if not lower.is_good() {
         expect refusal(input).starts_with("{lower_line}: ")
@@ -396,22 +406,23 @@ test "each row gets its own verdict and line, or the first bad one refuses the f
   }
 }
 
-table Content | text: Str {
-  space       | " "
-  comma       | ","
-  quote       | "\"\""
-  number      | "5"
-  word        | "clouds"
-  hash        | "#"
+// What a quoted cell may hold between its quotes.
+table QuotedPiece | text: Str {
+  space           | " "
+  comma           | ","
+  quote           | "\"\""
+  number          | "5"
+  word            | "clouds"
+  hash            | "#"
 }
 
 test "a cell with a line break is refused where it opens, whatever it holds" (
   style: Style,
-  before: List<Content>,
-  after: List<Content>,
+  before: List<QuotedPiece>,
+  after: List<QuotedPiece>,
 ) {
-  opening = "\"" + before.map(content => copy content.text).join("")
-  rest = after.map(content => copy content.text).join("")
+  opening = "\"" + before.map(piece => copy piece.text).join("")
+  rest = after.map(piece => copy piece.text).join("")
   for line_break in ["\n", "\r\n", "\r"] {
     for closing in ["\"", "", "\"x", "\",x"] {
       for at in 0..12 {
@@ -420,7 +431,7 @@ test "a cell with a line break is refused where it opens, whatever it holds" (
           "time", "uncertainty", "by", "5", "0", "", "", "", "", "x", "0", "",
         ]
         cells[at] = "{opening}{line_break}{rest}{closing}"
-        input = cells.chunks(3).map(row => style.row(row)).join("")
+        input = cells.chunks(3).map(row => csv_row(row, style)).join("")
         expect refusal(input) == "{at / 3 + 1}: {open_cell}"
       }
     }
