@@ -5,6 +5,7 @@ import ./report_header
 
 const header = "time,uncertainty\n"
 const open_cell = "a quoted cell must end on its own line"
+const hint = " (below the header, a # line with a comma is a row, not a comment)"
 const row_above_header = Misplaced.row_above_header.problem()
 const comment_below_header = Misplaced.comment_below_header.problem()
 
@@ -51,172 +52,14 @@ table SkippedLine | text: Str {
   empty_cells     | ", ,\n"
 }
 
+// ## Rows
+
 test "reads each minimum with its line, in the order given" {
   expect parse("{header}9.5,0.1\n-2,0\n9.5,1e-1") == [
     Observation { line: 2, minimum: seen("9.5", "0.1") },
     Observation { line: 3, minimum: seen("-2") },
     Observation { line: 4, minimum: seen("9.5", "0.1") },
   ]
-}
-
-test "columns are found by name, and comments and blank rows are skipped" {
-  input = "\u{feff}# Algol\r\nby, Uncertainty ,TIME\r\n\r\n\"Lee, A.\", 0.1, 5\r\n,,\r\n# 6\r\nKim,0,7\r\n"
-  expect parse(input) == [
-    Observation { line: 4, minimum: seen("5", "0.1") },
-    Observation { line: 7, minimum: seen("7") },
-  ]
-}
-
-test "a row whose first cell begins with # is read" {
-  expect parse("id,time,uncertainty\n{each("#1", "#", "\"#1\"", "\"# 1\"")},2450003,0.001\n")
-    == [Observation { line: 2, minimum: seen("2450003", "0.001") }]
-}
-
-test "a bad row that begins with # is refused, and not taken for a comment" {
-  hint = " (below the header, a # line with a comma is a row, not a comment)"
-  expect refusal("{header}{each("#N/A,0.001", "#N/A,#N/A", "#5,0.1", "#cloudy, windy")}\n")
-    == "2: the time {Number.misfit}{hint}"
-  expect refusal("id,time,uncertainty\n{each("#1,5", "#1,5,0.1,Kim")}\n")
-    == "2: a row has a different number of cells than the header{hint}"
-}
-
-test "below the header, a comment with a comma is refused, even if it's no good as a row" {
-  comment = each("# 1,2450003,0.001", "# cloudy, windy", "#\t,", "# 6\" lens, new", "# a,\"b")
-  expect refusal("# Algol\n\nid,time,uncertainty\r\n,,\n{comment}\r\nx\n")
-    == "5: {comment_below_header}"
-  expect refusal("{header}x,0\n{comment}\n") == "2: the time {Number.misfit}"
-}
-
-test "so is one that was moved there with the file's byte order mark" {
-  expect refusal("id,{header}\u{feff}# b,5,0\n") == "2: {comment_below_header}"
-  expect parse("id,{header}\u{feff}#1,5,0\n") == [Observation { line: 2, minimum: seen("5") }]
-}
-
-test "a comment may have quotes, and above the header commas too" {
-  expect parse("{each("", "\u{feff}")}# Algol, 6\" lens\n#\ta,b\n{header}# 8\" lens\n5,0")
-    == [Observation { line: 5, minimum: seen("5") }]
-}
-
-test "above the header, a comma needs a space or a tab right after the first #" {
-  line = each("#a,b", "## a,b", "#, ", "#\u{a0}a,b", "#a,\"b")
-  expect refusal("\u{feff}{line}\n{header}") == "1: {row_above_header}"
-  expect refusal("#Algol\n\n,\n{line}\r\n{each(header, "")}") == "4: {row_above_header}"
-}
-
-test "a quoted cell can't go on in a line that looks like a comment" {
-  expect refusal("time,uncertainty,note\n5,0,\"plate\n#2\"\n6,0,\n") == "2: {open_cell}"
-}
-
-test "a header that begins with # and has a CR in a cell gets the hint about # lines" {
-  expect refusal("#a,\"b\rc\"\n")
-    == "1: {open_cell} (below the header, a # line with a comma is a row, not a comment)"
-}
-
-test "a comment can't hide rows behind a lone CR" {
-  expect refusal("# a\rtime,uncertainty\r5,0\n{header}").starts_with("1: a CR isn't")
-  expect refusal("{header}# a\r5,0\n").starts_with("2: a CR isn't")
-}
-
-test "ditto marks can't fold two minima into one row" {
-  folded = "3: {open_cell}"
-  expect refusal("time,uncertainty,by\n1,0,Kim\n2,0,\"\n3,0,\"\n") == folded
-  expect refusal("by,time,uncertainty\nKim,1,0\n\",2,0\n\",3,0\n") == folded
-  expect refusal("time,by,uncertainty\n1,Kim,0\n2,\",0\n\n 3 ,\",0\n") == folded
-}
-
-test "nor can they when a time is quoted, unreadable or after a cell with a comma" {
-  input = each(
-    "time,uncertainty,by\n\"2\",\"0\",\"\n3,0,\"\n",
-    "time,uncertainty,by\n2,0,\"\n3:,,\"\n",
-    "by,time,uncertainty,site\n\"Lee, A.\",2,0,\"\nKim,3,0,\"\n",
-    "by,time,uncertainty,site,note\n\"Lee, A.\",2,0,\"\nKim,3,0,\",faint\n",
-  )
-  expect refusal(input) == "2: {open_cell}"
-}
-
-test "a stray quote can't fold a minimum into the header" {
-  input = each(
-    "time,uncertainty,\"lens\n1,0,6\"\n2,0,\n",
-    "id,time,uncertainty,\"\n1,1:,0:,Kim\n\",2:,0:,Kim\n",
-    "id,time,uncertainty,\"\n\",2,0,Kim\n",
-  )
-  expect refusal(input) == "1: {open_cell}"
-}
-
-test "a heading can't span lines" {
-  expect refusal("time,\"exposure\n(1 frame, s)\",uncertainty\n5,30,0\n") == "1: {open_cell}"
-}
-
-test "nor can a note" {
-  input = each(
-    "id,time,note,uncertainty\n1,5,\"plate\n#2\",0\n",
-    "time,uncertainty,note\n5,0,\"seen by\nKim, Lee, Park\"\n",
-    "time,uncertainty,note\n5,0,\"Jan 5, 2020\nplate 2, left\"\n",
-  )
-  expect refusal(input) == "2: {open_cell}"
-}
-
-test "nor can a cell that's blank, isn't UTF-8 or is cut off by the file's end" {
-  line_break = each("\n", "\r")
-  expect refusal("{header}5,0\n\"{line_break}\",\"\"\n") == "3: {open_cell}"
-  expect refusal("\n\"{line_break}\"\n{header}") == "2: {open_cell}"
-  expect refusal(concat([header, "5,\"", [0xff], line_break, "\"\n"])) == "2: {open_cell}"
-  expect refusal("{header}5,\"0{each("", line_break)}") == "2: {open_cell}"
-}
-
-test "a CR outside quotes is dropped at a line's end or in an empty row, and else refused" {
-  expect parse("{header}\"\"\r,\r\"\"\n5,\"0\"\r\r\n")
-    == [Observation { line: 3, minimum: seen("5") }]
-  expect refusal("{header}\"5\",\"0\"\r\"6\",0\n") == "2: a CR isn't followed by an LF"
-}
-
-test "a row of empty cells is skipped at any width, and above the header too" {
-  expect parse(",\n{header}, ,,\n\"\",\"\"\n5,0") == [Observation { line: 5, minimum: seen("5") }]
-}
-
-test "so is one whose empty cells are quoted" {
-  expect parse("\"\",\"\"\n{header}\"\"\n\"\",\"\",\"\"\n5,0")
-    == [Observation { line: 5, minimum: seen("5") }]
-}
-
-test "columns that are ignored may share a name" {
-  expect parse("ref,time,ref,uncertainty\nA,5,B,0\n")
-    == [Observation { line: 2, minimum: seen("5") }]
-}
-
-test "spaces around a quoted cell are dropped" {
-  expect parse("time, uncertainty, by\n \"5\" , 0, \"Lee, A.\"\n")
-    == [Observation { line: 2, minimum: seen("5") }]
-}
-
-test "a header alone has no minima" { expect parse(header).is_empty() }
-
-test "a missing header is refused, so the first minimum isn't taken for one" {
-  expect refusal("") == "1: expected the header time,uncertainty"
-  expect refusal("# Algol\n5,0.1\n") == "2: the header needs one column named time"
-  expect refusal("time,error\n") == "1: the header needs one column named uncertainty"
-  expect refusal("time,{each("time", "Time")},uncertainty\n")
-    == "1: the header needs one column named time"
-}
-
-test "a header that begins with # refuses the file" {
-  expect refusal("#,time,uncertainty\n1,5,0\n") == "1: {row_above_header}"
-  expect refusal("# id,time,uncertainty\n1,5,0\n") == "2: the header needs one column named time"
-}
-
-test "even an ignored cell has to be UTF-8, and quoted if it has a quote" {
-  start = "time,uncertainty,note\n5,0,"
-  expect refusal(concat([start, [0xe9], "\n"])) == "2: the data isn't valid UTF-8"
-  expect refusal("{start}6\" lens\n") == "2: an unquoted cell contains a quote"
-}
-
-test "a bad row is refused with its line" {
-  misfit = "must be a number, with at most 30 digits on each side of the point"
-  expect refusal("{header}5,0.1\nnan,0.1\n") == "3: the time {misfit}"
-  expect refusal("{header}5,\n") == "2: the uncertainty {misfit}"
-  expect refusal("{header}5,-0.1\n") == "2: the uncertainty can't be negative"
-  expect refusal("{header}{each("5", "5,0,1", "\"5,0.1\n6,0.1")}\n").starts_with("2: ")
-  expect refusal(concat([header, [0xff], ",1"])).starts_with("2: ")
 }
 
 test "no minimum is dropped or changed" (written: List<(Int, u32)>) {
@@ -238,6 +81,171 @@ test "each minimum keeps its line, whatever is around it" (
   }
 
   expect parse(input) == expected
+}
+
+test "spaces around a quoted cell are dropped" {
+  expect parse("time, uncertainty, by\n \"5\" , 0, \"Lee, A.\"\n")
+    == [Observation { line: 2, minimum: seen("5") }]
+}
+
+test "a row of empty cells is skipped at any width, and above the header too" {
+  expect parse(",\n{header}, ,,\n\"\",\"\"\n5,0") == [Observation { line: 5, minimum: seen("5") }]
+}
+
+test "a row of quoted empty cells is skipped at any width, and above the header too" {
+  expect parse("\"\",\"\"\n{header}\"\"\n\"\",\"\",\"\"\n5,0")
+    == [Observation { line: 5, minimum: seen("5") }]
+}
+
+type Width = Int where 0 <= it <= 7
+
+// All that's around a row's time and uncertainty: a row of `empty_cells` above, and three columns.
+data Surroundings { empty_cells: Width, style: Style, others: [IgnoredCell; 3] }
+
+fn Surroundings.around(self, time: Str, uncertainty: Str) -> Text {
+  csv_row(List.filled(@empty_cells, ""), @style)
+    + csv_row([time, @others[0].cell, @others[1].cell, uncertainty, @others[2].cell], @style)
+}
+
+test "style, empty rows and other columns don't change what's read" (
+  heading: Surroundings,
+  written: List<(Surroundings, i8, u8)>,
+) {
+  var input = heading.around("time", "uncertainty"), expected = List<Observation>()
+  for (surroundings, time, error) in written {
+    input.add(surroundings.around("{time}", "{error}"))
+    expected.push(Observation { line: input.count("\n"), minimum: seen("{time}", "{error}") })
+  }
+
+  expect parse(input) == expected
+}
+
+test "a bad row is refused with its line" {
+  misfit = "must be a number, with at most 30 digits on each side of the point"
+  expect refusal("{header}5,0.1\nnan,0.1\n") == "3: the time {misfit}"
+  expect refusal("{header}5,\n") == "2: the uncertainty {misfit}"
+  expect refusal("{header}5,-0.1\n") == "2: the uncertainty can't be negative"
+  expect refusal("{header}{each("5", "5,0,1", "\"5,0.1\n6,0.1")}\n").starts_with("2: ")
+  expect refusal(concat([header, [0xff], ",1"])).starts_with("2: ")
+}
+
+test "even an ignored cell has to be UTF-8, and quoted if it has a quote" {
+  start = "time,uncertainty,note\n5,0,"
+  expect refusal(concat([start, [0xe9], "\n"])) == "2: the data isn't valid UTF-8"
+  expect refusal("{start}6\" lens\n") == "2: an unquoted cell contains a quote"
+}
+
+test "damaged input is read or refused, without a panic" (position: u8, new_byte: u8?) {
+  var input = copy "# a\ntime,uncertainty,by\n1.5,1e-3,\"A, B\"\r\n-2,0,\n".bytes
+  index = Int(position) % input.size
+  if new_byte is some(byte) { input[index] = byte } else { input.truncate(index) }
+  _ = refusal(input)
+}
+
+// ## The header
+
+test "columns are found by name, and comments and blank rows are skipped" {
+  input = "\u{feff}# Algol\r\nby, Uncertainty ,TIME\r\n\r\n\"Lee, A.\", 0.1, 5\r\n,,\r\n# 6\r\nKim,0,7\r\n"
+  expect parse(input) == [
+    Observation { line: 4, minimum: seen("5", "0.1") },
+    Observation { line: 7, minimum: seen("7") },
+  ]
+}
+
+test "columns that are ignored may share a name" {
+  expect parse("ref,time,ref,uncertainty\nA,5,B,0\n")
+    == [Observation { line: 2, minimum: seen("5") }]
+}
+
+test "a header alone has no minima" { expect parse(header).is_empty() }
+
+test "a missing header is refused, so the first minimum isn't taken for one" {
+  expect refusal("") == "1: expected the header time,uncertainty"
+  expect refusal("# Algol\n5,0.1\n") == "2: the header needs one column named time"
+  expect refusal("time,error\n") == "1: the header needs one column named uncertainty"
+  expect refusal("time,{each("time", "Time")},uncertainty\n")
+    == "1: the header needs one column named time"
+}
+
+test "a report's header is refused however it's written, but not without one of its columns" (
+  style: Style,
+  others: List<IgnoredCell>,
+  seed: u64,
+) {
+  missing = each("", "line", "status", "cycle", "type", "residual", "note")
+  var rng = random.new(seed), names = others.map(other => copy other.name)
+  for name in report_header.text.trim().split(',') {
+    if name != missing {
+      names.push(if rng.below(2) == 0 { name.upper_ascii() } else { " {name}" })
+    }
+  }
+
+  rng.shuffle(edit names)
+  expect refusal(csv_row(names, style))
+    .starts_with(if missing == "" { "1: this is a report" } else { "accepted" })
+}
+
+test "a report's columns are counted once each, even if they're repeated" {
+  expect refusal("time,uncertainty,{report_header.text}").starts_with("1: this is a report")
+  expect refusal(report_header.text.replace("line", "note")) == "accepted"
+}
+
+// ## Lines that begin with #
+
+test "a row whose first cell begins with # is read" {
+  expect parse("id,time,uncertainty\n{each("#1", "#", "\"#1\"", "\"# 1\"")},2450003,0.001\n")
+    == [Observation { line: 2, minimum: seen("2450003", "0.001") }]
+}
+
+test "a bad row that begins with # is refused, and not taken for a comment" {
+  expect refusal("{header}{each("#N/A,0.001", "#N/A,#N/A", "#5,0.1", "#cloudy, windy")}\n")
+    == "2: the time {Number.misfit}{hint}"
+  expect refusal("id,time,uncertainty\n{each("#1,5", "#1,5,0.1,Kim")}\n")
+    == "2: a row has a different number of cells than the header{hint}"
+}
+
+test "below the header, a comment with a comma is refused, even if it's no good as a row" {
+  comment = each("# 1,2450003,0.001", "# cloudy, windy", "#\t,", "# 6\" lens, new", "# a,\"b")
+  expect refusal("# Algol\n\nid,time,uncertainty\r\n,,\n{comment}\r\nx\n")
+    == "5: {comment_below_header}"
+  expect refusal("{header}x,0\n{comment}\n") == "2: the time {Number.misfit}"
+}
+
+test "below the header, a comment with a comma is refused behind a byte order mark" {
+  expect refusal("id,{header}\u{feff}# b,5,0\n") == "2: {comment_below_header}"
+  expect parse("id,{header}\u{feff}#1,5,0\n") == [Observation { line: 2, minimum: seen("5") }]
+}
+
+test "a comment may have quotes, and above the header commas too" {
+  expect parse("{each("", "\u{feff}")}# Algol, 6\" lens\n#\ta,b\n{header}# 8\" lens\n5,0")
+    == [Observation { line: 5, minimum: seen("5") }]
+}
+
+test "above the header, a comma needs a space or a tab right after the first #" {
+  line = each("#a,b", "## a,b", "#, ", "#\u{a0}a,b", "#a,\"b")
+  expect refusal("\u{feff}{line}\n{header}") == "1: {row_above_header}"
+  expect refusal("#Algol\n\n,\n{line}\r\n{each(header, "")}") == "4: {row_above_header}"
+}
+
+test "a header that begins with # refuses the file" {
+  expect refusal("#,time,uncertainty\n1,5,0\n") == "1: {row_above_header}"
+  expect refusal("# id,time,uncertainty\n1,5,0\n") == "2: the header needs one column named time"
+}
+
+test "a header that begins with # and has a CR in a cell gets the hint about # lines" {
+  expect refusal("#a,\"b\rc\"\n") == "1: {open_cell}{hint}"
+}
+
+test "a comment can't hide rows behind a lone CR" {
+  expect refusal("# a\rtime,uncertainty\r5,0\n{header}").starts_with("1: a CR isn't")
+  expect refusal("{header}# a\r5,0\n").starts_with("2: a CR isn't")
+}
+
+test "no # line is a row below the header, and skipped above it" {
+  pieces = ["", "#", " ", "\t", "\r", "\"", "\u{a0}", "\u{feff}", "b"]
+  line = "{each(pieces)}#{each(pieces)}{each(pieces)},5,0\n"
+  (below, above) = ("id,{header}{line}", "{line}id,{header}")
+  expect refusal(below).starts_with("2: ") or refusal(above).starts_with("1: ")
 }
 
 // Returns the lines of a good file, with each column first in turn, for tests that then move one.
@@ -270,57 +278,77 @@ test "a row that's moved above the header refuses the file" (written: [(IgnoredC
   expect refusal(lines.join("")).starts_with("1: ")
 }
 
-test "no # line is a row below the header, and skipped above it" {
-  pieces = ["", "#", " ", "\t", "\r", "\"", "\u{a0}", "\u{feff}", "b"]
-  line = "{each(pieces)}#{each(pieces)}{each(pieces)},5,0\n"
-  (below, above) = ("id,{header}{line}", "{line}id,{header}")
-  expect refusal(below).starts_with("2: ") or refusal(above).starts_with("1: ")
+// ## Line breaks and stray quotes
+
+test "a quoted cell that goes on below its line is refused where it opens" {
+  (line, input) = each(
+    // In the header
+    (1, "time,\"exposure\n(1 frame, s)\",uncertainty\n5,30,0\n"),
+    (1, "time,uncertainty,\"lens\n1,0,6\"\n2,0,\n"),
+    (1, "id,time,uncertainty,\"\n1,1:,0:,Kim\n\",2:,0:,Kim\n"),
+    (1, "id,time,uncertainty,\"\n\",2,0,Kim\n"),
+    // In a note, whose second line may look like a comment or a row
+    (2, "time,uncertainty,note\n5,0,\"plate\n#2\"\n6,0,\n"),
+    (2, "id,time,note,uncertainty\n1,5,\"plate\n#2\",0\n"),
+    (2, "time,uncertainty,note\n5,0,\"seen by\nKim, Lee, Park\"\n"),
+    (2, "time,uncertainty,note\n5,0,\"Jan 5, 2020\nplate 2, left\"\n"),
+    // Between two lone quotes, in each column
+    (3, "time,uncertainty,by\n1,0,Kim\n2,0,\"\n3,0,\"\n"),
+    (3, "by,time,uncertainty\nKim,1,0\n\",2,0\n\",3,0\n"),
+    (3, "time,by,uncertainty\n1,Kim,0\n2,\",0\n\n 3 ,\",0\n"),
+    // Between two lone quotes, beside a cell that's quoted or unreadable
+    (2, "time,uncertainty,by\n\"2\",\"0\",\"\n3,0,\"\n"),
+    (2, "time,uncertainty,by\n2,0,\"\n3:,,\"\n"),
+    (2, "by,time,uncertainty,site\n\"Lee, A.\",2,0,\"\nKim,3,0,\"\n"),
+    (2, "by,time,uncertainty,site,note\n\"Lee, A.\",2,0,\"\nKim,3,0,\",faint\n"),
+  )
+  expect refusal(input) == "{line}: {open_cell}"
 }
 
-type Width = Int where 0 <= it <= 7
-
-// All that's around a row's time and uncertainty: a row of `empty_cells` above, and three columns.
-data Surroundings { empty_cells: Width, style: Style, others: [IgnoredCell; 3] }
-
-fn Surroundings.around(self, time: Str, uncertainty: Str) -> Text {
-  csv_row(List.filled(@empty_cells, ""), @style)
-    + csv_row([time, @others[0].cell, @others[1].cell, uncertainty, @others[2].cell], @style)
+test "a cell must end on its line, even if it's blank, isn't UTF-8 or is cut off" {
+  line_break = each("\n", "\r")
+  expect refusal("{header}5,0\n\"{line_break}\",\"\"\n") == "3: {open_cell}"
+  expect refusal("\n\"{line_break}\"\n{header}") == "2: {open_cell}"
+  expect refusal(concat([header, "5,\"", [0xff], line_break, "\"\n"])) == "2: {open_cell}"
+  expect refusal("{header}5,\"0{each("", line_break)}") == "2: {open_cell}"
 }
 
-test "style, empty rows and other columns don't change what's read" (
-  heading: Surroundings,
-  written: List<(Surroundings, i8, u8)>,
-) {
-  var input = heading.around("time", "uncertainty"), expected = List<Observation>()
-  for (surroundings, time, error) in written {
-    input.add(surroundings.around("{time}", "{error}"))
-    expected.push(Observation { line: input.count("\n"), minimum: seen("{time}", "{error}") })
-  }
-
-  expect parse(input) == expected
+test "a CR outside quotes is dropped at a line's end or in an empty row, and else refused" {
+  expect parse("{header}\"\"\r,\r\"\"\n5,\"0\"\r\r\n")
+    == [Observation { line: 3, minimum: seen("5") }]
+  expect refusal("{header}\"5\",\"0\"\r\"6\",0\n") == "2: a CR isn't followed by an LF"
 }
 
-test "a report's header is refused however it's written, but not without one of its columns" (
+// What a quoted cell may hold between its quotes.
+table QuotedPiece | text: Str {
+  space           | " "
+  comma           | ","
+  quote           | "\"\""
+  number          | "5"
+  word            | "clouds"
+  hash            | "#"
+}
+
+test "a cell with a line break is refused where it opens, whatever it holds" (
   style: Style,
-  others: List<IgnoredCell>,
-  seed: u64,
+  before: List<QuotedPiece>,
+  after: List<QuotedPiece>,
 ) {
-  missing = each("", "line", "status", "cycle", "type", "residual", "note")
-  var rng = random.new(seed), names = others.map(other => copy other.name)
-  for name in report_header.text.trim().split(',') {
-    if name != missing {
-      names.push(if rng.below(2) == 0 { name.upper_ascii() } else { " {name}" })
+  opening = "\"" + before.map(piece => copy piece.text).join("")
+  rest = after.map(piece => copy piece.text).join("")
+  for line_break in ["\n", "\r\n", "\r"] {
+    for closing in ["\"", "", "\"x", "\",x"] {
+      for at in 0..12 {
+        // These are the header, a good row, an empty one and a bad one.
+        var cells: List<Text> = [
+          "time", "uncertainty", "by", "5", "0", "", "", "", "", "x", "0", "",
+        ]
+        cells[at] = "{opening}{line_break}{rest}{closing}"
+        input = cells.chunks(3).map(row => csv_row(row, style)).join("")
+        expect refusal(input) == "{at / 3 + 1}: {open_cell}"
+      }
     }
   }
-
-  rng.shuffle(edit names)
-  expect refusal(csv_row(names, style))
-    .starts_with(if missing == "" { "1: this is a report" } else { "accepted" })
-}
-
-test "a report's columns are counted once each, even if they're repeated" {
-  expect refusal("time,uncertainty,{report_header.text}").starts_with("1: this is a report")
-  expect refusal(report_header.text.replace("line", "note")) == "accepted"
 }
 
 type NumberSpelling = bare | quoted | doubtful
@@ -404,43 +432,4 @@ test "each row gets its own verdict and line, or the first bad one refuses the f
       }
     }
   }
-}
-
-// What a quoted cell may hold between its quotes.
-table QuotedPiece | text: Str {
-  space           | " "
-  comma           | ","
-  quote           | "\"\""
-  number          | "5"
-  word            | "clouds"
-  hash            | "#"
-}
-
-test "a cell with a line break is refused where it opens, whatever it holds" (
-  style: Style,
-  before: List<QuotedPiece>,
-  after: List<QuotedPiece>,
-) {
-  opening = "\"" + before.map(piece => copy piece.text).join("")
-  rest = after.map(piece => copy piece.text).join("")
-  for line_break in ["\n", "\r\n", "\r"] {
-    for closing in ["\"", "", "\"x", "\",x"] {
-      for at in 0..12 {
-        // These are the header, a good row, an empty one and a bad one.
-        var cells: List<Text> = [
-          "time", "uncertainty", "by", "5", "0", "", "", "", "", "x", "0", "",
-        ]
-        cells[at] = "{opening}{line_break}{rest}{closing}"
-        input = cells.chunks(3).map(row => csv_row(row, style)).join("")
-        expect refusal(input) == "{at / 3 + 1}: {open_cell}"
-      }
-    }
-  }
-}
-
-test "damaged input is read or refused, without a panic" (position: u8, new_byte: u8?) {
-  var input = copy "# a\ntime,uncertainty,by\n1.5,1e-3,\"A, B\"\r\n-2,0,\n".bytes
-  index = Int(position) % input.size
-  if new_byte is some(byte) { input[index] = byte } else { input.truncate(index) }
-  _ = refusal(input)
 }
