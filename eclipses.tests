@@ -60,7 +60,7 @@ test "every minimum is ambiguous once the allowance grows by a period in each cy
     and has_open_end(found.secondary)
 }
 
-test "if it grows the least bit more slowly, the candidates come to an end" {
+test "the candidates end if the allowance grows the least bit more slowly than the period" {
   drifting = star(period_uncertainty: "0.5")
   multiple = exact("3.{"9".repeat(30)}")
   expect classify(drifting, seen("2450200"), multiple) is :ambiguous(found)
@@ -137,9 +137,9 @@ fn World.check(self) {
   }
 }
 
-test "agrees with trying each eclipse in turn" (world: World) { world.check() }
+test "a verdict agrees with trying each eclipse in turn" (world: World) { world.check() }
 
-test "agrees at each time, as the verdicts change" {
+test "verdicts agree with trying each eclipse, at every time in a range" {
   for offset in -120..=120 {
     World {
       offset: i8(offset),
@@ -207,7 +207,7 @@ test "inputs near the limit of 30 digits get the right verdict" (drawn: ExtremeC
   _ = check_extreme(drawn)
 }
 
-test "so does each mix of the least and the greatest inputs" {
+test "each mix of the least and the greatest inputs gets the right verdict" {
   var verdicts = List<Verdict>()
   for bits in 0..extremes.corner_count {
     corner = extremes.corner(bits)

@@ -25,7 +25,7 @@ test "if the allowance grows as fast as the period, the candidates have no end" 
   expect Candidates.find(drifting, seen("2450000"), exact("2")).primary == :all
 }
 
-test "if it grows faster, distant eclipses fit on both sides" {
+test "if the allowance grows faster than the period, distant eclipses fit on both sides" {
   expect Candidates.find(star(period_uncertainty: "1"), seen("2450200"), exact("3")).primary
     == :outside(Integer.from_int(-200), Integer.from_int(40))
 }
@@ -49,7 +49,7 @@ test "candidates of one kind are listed" {
     == [secondary(7), secondary(8)]
 }
 
-test "a huge or endless set isn't listed" {
+test "a huge or endless set of candidates isn't listed" {
   cycles = each(between(0, Int.max_value()), Cycles.all, Cycles.onward(Integer.from_int(0)))
   expect Candidates { primary: cycles, secondary: :empty }.list(20) is none
 }
@@ -74,7 +74,7 @@ test "candidates that are over the limit by any amount cost no memory" (
   expect list_in_a_megabyte(Candidates { ..found, secondary: :all }, count) is none
 }
 
-test "a set of any size can be described" {
+test "any number of candidates can be described as ranges" {
   (low, high) = (Integer.from_int(-3), Integer.from_int(4))
   expect Candidates { primary: between(5, 5), secondary: between(-3, 4) }.text()
     == "primary in cycle 5; secondary in cycles -3 to 4"

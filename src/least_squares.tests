@@ -55,7 +55,7 @@ test "the middle cycle is nearest the weighted mean position, and the later one 
   expect line.middle_cycle() == Integer.from_int(middle)
 }
 
-test "equal weights still tie when they're rounded" {
+test "equal weights still tie for the middle cycle when they're rounded" {
   line = line_through([time_at("0", "0", "0.0003"), time_at("1", "2", "0.0003"), period("2")])
   expect line.middle_cycle() == Integer.from_int(1)
 }

@@ -16,18 +16,18 @@ test "refuses what isn't a number" {
   expect Number.read(each("", ".", "-", "e5", "1e", "1e1.5", "1e2e3", "1.2.3", "1,5")) is none
 }
 
-test "refuses stray signs, spaces and words" {
+test "a number with stray signs, spaces or words is refused" {
   expect Number.read(each("--1", "-+1", "+-1", "1.-5", " 1", "1 ", "nan", "inf", "１")) is none
 }
 
-test "keeps 30 digits on each side of the point" {
+test "a number keeps 30 digits on each side of the point" {
   nines = "9".repeat(30)
   expect exact("-{nines}.{nines}").text() == "-{nines}.{nines}"
   expect exact("1e-30").units == Integer.from_int(1)
   expect exact("{"0".repeat(9000)}1.{"0".repeat(9000)}") == Number.of(1)
 }
 
-test "refuses more digits, and doesn't round them away" {
+test "a number with over 30 digits on a side of the point is refused, and not rounded" {
   expect Number.read(each("1e30", "1e-31", "1.5e-30", "1e999999999", "1e-9223372036854775808"))
     is none
 }
@@ -37,7 +37,7 @@ test "only a whole number is an integer" {
   expect exact(each("0.5", "-0.5", "1e-30")).to_integer() is none
 }
 
-test "rounds to the nearest, and a tie to even" {
+test "to_fixed rounds to the nearest, and a tie to even" {
   expect exact("0.126").to_fixed(2) == "0.13"
   expect exact("0.125").to_fixed(2) == "0.12"
   expect exact("-0.135").to_fixed(2) == "-0.14"
@@ -46,7 +46,7 @@ test "rounds to the nearest, and a tie to even" {
   expect exact("-7.6").to_fixed(0) == "-8"
 }
 
-test "what's printed reads back the same" (units: i128) {
+test "a number that's printed reads back the same" (units: i128) {
   original = Number { units: Integer.from_i128(units) }
   expect Number.read(original.text()) == original
 }

@@ -17,7 +17,7 @@ test "every small quadratic agrees with trying each number" {
   }
 }
 
-test "a root is a solution" {
+test "a quadratic's root is among its solutions" {
   expect solved(1, -1, -6) == :between(Integer.from_int(-2), Integer.from_int(3))
   expect solved(-1, 1, 6) == :outside(Integer.from_int(-2), Integer.from_int(3))
 }

@@ -100,7 +100,7 @@ test "a period that's fitted below 0, or rounds to 0, is refused" {
   expect refine(star("1", "1000"), [seen("2450000", "1")], exact("1e-4")) fails :period_not_positive
 }
 
-test "so is a value with more than 30 digits on a side of the point" {
+test "a fitted value with more than 30 digits on a side of the point is refused" {
   nines = "9".repeat(30)
   last = Ephemeris {
     ..star("1", "0.001"),
@@ -150,7 +150,7 @@ test "the order of the minima changes only their indices" (archive: Archive, see
   expect shuffled == outcome(one_season(), minima, exact("3"))
 }
 
-test "the result is the fit of just the minima that it numbers" (archive: Archive) {
+test "a refined ephemeris is the fit of just the minima that it numbers" (archive: Archive) {
   minima = archive.map(drawn => drawn.minimum())
   refined = outcome(one_season(), minima, exact("3")).0 else return
   var rows = List<Numbered>()
@@ -165,7 +165,10 @@ test "the result is the fit of just the minima that it numbers" (archive: Archiv
   expect refined.numbered_count == rows.size
 }
 
-test "another reference cycle only shifts the new one" (archive: Archive, first: i128) {
+test "shifting the given reference cycle only shifts the refined one" (
+  archive: Archive,
+  first: i128,
+) {
   minima = archive.map(drawn => drawn.minimum())
   shift = Integer.from_i128(first % 100_000_000_000_000_000_000_000_000_000)
   var expected = outcome(one_season(), minima, exact("3"))
@@ -197,7 +200,7 @@ test "inputs near the limit of 30 digits give a failure or values that read back
   _ = check_extreme(drawn)
 }
 
-test "so does each mix of the least and the greatest inputs" {
+test "each mix of the least and the greatest inputs gives a failure or values that read back" {
   var successes = 0
   for bits in 0..extremes.corner_count {
     if check_extreme(extremes.corner(bits)) { successes += 1 }

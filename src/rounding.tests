@@ -39,7 +39,7 @@ test "nothing may round to more than 30 digits before the point" {
   expect quoted("0", "9.995e29") == "0 +/- none"
 }
 
-test "after the 30th place, only zeros may be left" {
+test "a rounded estimate may have only zeros after the 30th place" {
   expect estimate("0", "1234e-30", 10).rounded_uncertainty() == exact("123e-30")
   expect estimate("0", "9995e-30", 10_000).rounded_uncertainty() == exact("1e-30")
   expect estimate("0", each("9994e-30", "12e-30", "1e-30", "0"), 10_000).rounded_uncertainty()

@@ -15,7 +15,7 @@ test "every repeat names the first row, however far above it is" {
   expect marks([]).is_empty()
 }
 
-test "numbers are compared by value" {
+test "a repeat is found by value, however its numbers are spelled" {
   (first, second) = each(("2.5", "+02.50"), ("2500", "2.5e3"), ("0", "-0.0"), ("0", "0e99"))
   expect marks([seen(first, first), seen(second, second)]) == [none, 2]
 }
