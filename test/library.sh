@@ -1,5 +1,5 @@
 #!/bin/sh
-# Uses the library from another project, as README.md says to.
+# Uses the library from another project, as README.md says to, in three programs.
 set -eu
 
 library=$(cd "$(dirname "$0")/.." && pwd)
@@ -10,10 +10,13 @@ cd "$scratch"
 stet new . tool empty
 stet add "$library" astro/eclipses
 
+# The first is README.md's own, which numbers a minimum.
 sed -n '/^```stet$/,/^```$/p' "$library/README.md" | grep -v '^```' > src/main.stet
-[ "$(stet run src/main.stet)" = 'primary 100, residual 0.003' ]
+stet run src/main.stet > numbered
+echo 'primary 100, residual 0.003' | diff -u - numbered
 
-# This makes the other calls that README.md names.
+# The second checks the ranges of its values, lists and measures an ambiguous minimum's candidates,
+# and finds the nearest eclipse.
 cat > src/main.stet <<'END'
 import astro/eclipses { Ephemeris, Minimum, Number, Phase, Positive, Uncertainty, classify }
 
@@ -37,13 +40,14 @@ fn main() {
   Console.print("nearest {star.nearest(minimum).kind.name}")
 }
 END
-stet run src/main.stet > out
-diff - out <<'END'
+stet run src/main.stet > candidates
+diff -u - candidates <<'END'
 primary -10000 0.60
 secondary -10000 -0.40
 nearest secondary
 END
 
+# The third refines an ephemeris that has a reference cycle, and names every case of RefineError.
 cat > src/main.stet <<'END'
 import astro/eclipses { Ephemeris, Minimum, Number, RefineError, refine }
 import big { Integer }
@@ -79,8 +83,8 @@ fn main() {
   }
 }
 END
-stet run src/main.stet > out
-diff - out <<'END'
+stet run src/main.stet > refined
+diff -u - refined <<'END'
 -6 1 0
 steering [0]
 minimum 0

@@ -50,17 +50,17 @@ def fit(given, rows):
     mean_x = sum(w * x for x, _, w in points) / weight
     mean_time = sum(w * time for _, time, w in points) / weight
     centered = [(x - mean_x, time - mean_time, w) for x, time, w in points]
-    leverage = sum(w * x * x for x, _, w in centered) + period_weight
-    slope = (sum(w * x * time for x, time, w in centered) + period_weight * given["period"]) / leverage
+    slope_weight = sum(w * x * x for x, _, w in centered) + period_weight  # 1 / the slope's variance
+    slope = (sum(w * x * time for x, time, w in centered) + period_weight * given["period"]) / slope_weight
     chi_squared = sum(w * (time - slope * x) ** 2 for x, time, w in centered)
     chi_squared += period_weight * (given["period"] - slope) ** 2
     widening = max(chi_squared / len(rows), 1)
     cycle = floor(mean_x + half)
     star = {**given, "reference-cycle": cycle}
     star["reference"], star["reference-uncertainty"] = quoted(
-        mean_time + slope * (cycle - mean_x), (1 / weight + (cycle - mean_x) ** 2 / leverage) * widening
+        mean_time + slope * (cycle - mean_x), (1 / weight + (cycle - mean_x) ** 2 / slope_weight) * widening
     )
-    star["period"], star["period-uncertainty"] = quoted(slope, widening / leverage)
+    star["period"], star["period-uncertainty"] = quoted(slope, widening / slope_weight)
     return star, rounded_root(chi_squared / len(rows) * 100**2)
 
 
@@ -88,8 +88,8 @@ def predicted_variance(given, others, position):
     points = [(x, 1 / error**2) for x, error in others + [reference]]
     weight = sum(w for _, w in points)
     mean_x = sum(w * x for x, w in points) / weight
-    leverage = sum(w * (x - mean_x) ** 2 for x, w in points) + 1 / given["period-uncertainty"] ** 2
-    return 1 / weight + (position - mean_x) ** 2 / leverage
+    slope_weight = sum(w * (x - mean_x) ** 2 for x, w in points) + 1 / given["period-uncertainty"] ** 2
+    return 1 / weight + (position - mean_x) ** 2 / slope_weight
 
 
 def steering(given, minima, positions):
@@ -175,4 +175,10 @@ check(
     [("2445000.603", "0.005"), ("2450500.51", "0.005"), ("2450250.504", "0.001")],
 )
 
-assert len(outcomes) == 9, outcomes
+# The files have to reach every kind of outcome, or the comparison would show too little.
+assert set(outcomes) == {
+    "one fit", "several fits",
+    "widened", "not widened",
+    "no row steers", "one steers", "several steer",
+    "numbers no minimum", "doesn't settle",
+}, outcomes
