@@ -1,7 +1,12 @@
 #!/bin/sh
-# Runs the built program, $PROGRAM, on README.md's example, a full disk and large files. Each check
+# Runs the built program, $PROGRAM, on README.md's examples, a full disk and large files. Each check
 # is a function, which the list at the end runs in an empty folder, and names if it fails.
 set -eu
+
+readme=$(cd "$(dirname "$0")/.." && pwd)/README.md
+
+# Prints README.md's blocks in one language, and fails if there are none.
+readme_blocks() { sed -n '/^```'"$1"'$/,/^```$/p' "$readme" | grep -v '^```'; }
 
 eclipses() {
   "$PROGRAM" --reference 2450000.5 --reference-uncertainty 0.0004 \
@@ -12,23 +17,14 @@ expect_equal() {
   [ "$1" = "$2" ] || { echo "got '$1', but expected '$2'" >&2; return 1; }
 }
 
-readme_example_runs_as_shown() {
-  cat > minima.csv <<'END'
-time,uncertainty
-2450250.503,0.001
-2449751.498,0.002
-2450026.1,0.001
-2425001.0,0.01
-END
-  eclipses minima.csv > report
-  diff - report <<'END'
-line,time,status,cycle,type,residual,uncertainty,note
-2,2450250.503,numbered,100,primary,0.003000,0.004142,
-3,2449751.498,numbered,-100,secondary,-0.002000,0.004476,
-4,2450026.1,no-fit,,,,,nearest: secondary in cycle 10; residual -0.400000 +/- 0.001155
-5,2425001,ambiguous,-10000,primary,0.500000,0.400125,candidate 1 of 2
-5,2425001,ambiguous,-10000,secondary,-0.500000,0.400109,candidate 2 of 2
-END
+# Its `sh` blocks have to print just what its `text` blocks show.
+readme_examples_run_as_shown() {
+  mkdir tmp
+  ln -s "$PROGRAM" tmp/eclipses
+  readme_blocks sh > examples.sh
+  readme_blocks text > shown
+  sh -e examples.sh > printed 2>&1
+  diff -u shown printed
 }
 
 # Results that couldn't be written mustn't pass for a finished report.
@@ -111,7 +107,7 @@ repeats_are_marked_in_a_million_rows() {
 scratch=$(mktemp -d)
 trap '[ $? = 0 ] || echo "run.sh: $check failed" >&2; rm -rf "$scratch"' EXIT
 for check in \
-  readme_example_runs_as_shown \
+  readme_examples_run_as_shown \
   lost_output_is_reported \
   lost_warning_changes_neither_report_nor_exit_code \
   large_file_is_numbered \
